@@ -1,0 +1,39 @@
+// A slow, obvious way to count draws, and lists to try it on. It calls none of the program's code.
+import random
+
+// Counts the ways to give each person a different task that their row allows.
+pub fn count_draws(rows: [List<Bool>]) -> i128 {
+  // For each set of tasks, the number of ways that the people so far could have taken just those.
+  var ways = Map.of_pairs([(u64(0), i128(1))])
+  for row in rows {
+    var next = Map<u64, i128>()
+    for taken, count in ways {
+      for task, is_allowed in row {
+        bit = u64(1) << task
+        if is_allowed and taken & bit == 0 { next.get_or_insert(taken | bit, 0) += count }
+      }
+    }
+
+    ways = next
+  }
+
+  var total: i128 = 0
+  for _, count in ways { total += count }
+  total
+}
+
+pub fn rows_where(size: Size, is_allowed: fn(Int, Int) -> Bool) -> List<List<Bool>> {
+  List.filled_by(size, person => List.filled_by(size, task => is_allowed(person, task)))
+}
+
+// A random square list, in which about `tenths` in ten of the pairs are allowed.
+pub data Sample { size: Int where 0 <= it <= 9, tenths: Int where 1 <= it <= 10, seed: u32 }
+
+pub fn Sample.rows(self) -> List<List<Bool>> {
+  var rng = random.new(@seed)
+  rows_where(@size, (_, _) => rng.below(10) < @tenths)
+}
+
+// With everyone allowed there are n! draws, and 44 ways for five people not to draw themselves.
+expect count_draws(rows_where(5, (_, _) => true)) == 120
+expect count_draws(rows_where(5, (person, task) => person != task)) == 44
