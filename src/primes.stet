@@ -1,0 +1,67 @@
+// The primes that counting is done under, and the way back from remainders to the whole number.
+import ./matrix { Count }
+
+// 40 bits leaves room in a float's 53 to add up hundreds of terms between reductions, and two such
+// primes still cover the 24! draws of two dozen people.
+pub type Prime = Int where 1 << 39 < it < 1 << 40
+
+pub const all: [Prime; 3] = [1_099_511_627_689, 1_099_511_627_609, 1_099_511_627_581]
+
+// For each prime, the inverse under it of the product of the primes before it.
+const inverses = [1, 975_816_569_503, 405_408_553_159]
+
+pub spec fn product(factors: [Prime]) -> Int {
+  last = factors.last() else return 1
+  product(factors[..factors.size - 1]) * last
+}
+
+// Returns the fewest primes whose product exceeds the bound.
+pub fn enough_for(bound: Count) -> List<Prime> {
+  claim never panics
+  claim product(result) > bound
+  claim result.size <= all.size and result == all[..result.size]
+  claim result.size == 0 or product(result[..result.size - 1]) <= bound
+
+  var used = 0, covered: i128 = 1
+  while covered <= bound {
+    invariant 0 <= used <= all.size and covered == product(all[..used])
+    invariant used == 0 or product(all[..used - 1]) <= bound
+
+    covered *= all[used]
+    used += 1
+  }
+
+  copy all[..used]
+}
+
+// Whether these are the remainders of `number` under the first primes.
+pub spec fn are_remainders_of(remainders: [Int], number: Int) -> Bool {
+  remainders.size <= all.size and every k in 0..remainders.size { remainders[k] == number % all[k] }
+}
+
+// Returns the one number below the product of the first primes that leaves these remainders. This
+// is Garner's method: each prime adds a multiple of the earlier primes' product, which leaves their
+// remainders as they were.
+pub fn recombine(remainders: [Int]) -> i128 {
+  require remainders.size <= all.size
+  claim 0 <= result < product(all[..remainders.size])
+  claim every number: Int {
+    if 0 <= number < product(all[..remainders.size]) and are_remainders_of(remainders, number) {
+      result == number
+    }
+  }
+
+  var known: i128 = 0, covered: i128 = 1
+  for k, remainder in remainders {
+    invariant covered == product(all[..k]) and 0 <= known < covered
+    invariant every number: Int {
+      if number >= 0 and are_remainders_of(remainders, number) { known == number % covered }
+    }
+
+    gap = (remainder - known).floor_mod(all[k])
+    known += gap * inverses[k] % all[k] * covered
+    covered *= all[k]
+  }
+
+  known
+}

@@ -1,0 +1,21 @@
+test "each modulus is prime" {
+  prime = each(all)
+  for divisor in 2..=prime.isqrt() { expect prime % divisor != 0 }
+}
+
+test "a prime is added just as the bound reaches the product" {
+  one = i128(all[0])
+  two = one * all[1]
+  expect enough_for(0).size == 0
+  expect enough_for(1).size == 1 and enough_for(one - 1).size == 1
+  expect enough_for(one).size == 2 and enough_for(two - 1).size == 2
+  expect enough_for(two).size == 3 and enough_for(matrix.max_count).size == 3
+}
+
+test "two primes cover two dozen people" {
+  expect enough_for(620_448_401_733_239_439_360_000).size == 2  // This is 24!.
+}
+
+test "a count comes back from its remainders" (count: Count) {
+  expect recombine(enough_for(count).map(prime => Int(count % prime))) == count
+}
