@@ -1,0 +1,40 @@
+type Factor = Int where -(1 << 40) <= it <= 1 << 40
+type Exact = Int where -(1 << 53) <= it <= 1 << 53
+
+// Checks that every lane is a small number with the right remainder.
+fn expect_reduced(found: Lanes, exact: i128, prime: Prime) {
+  for value in found {
+    whole = value.to_int() else panic("not a number")
+    expect F64(whole) == value and (exact - whole) % prime == 0
+    expect whole.abs() <= prime / 2 + 1 + (exact.abs() >> 52)
+  }
+}
+
+fn check_product(a: Factor, b: Factor, prime: Prime) {
+  expect_reduced(Modulus(prime).times([F64(a); width], [F64(b); width]), i128(a) * b, prime)
+}
+
+test "a product is exact under each prime" (a: Factor, b: Factor) {
+  for prime in primes.all { check_product(a, b, prime) }
+}
+
+test "a product is exact for the largest factors, and where rounding is closest" {
+  prime = each(primes.all)
+  edges = [1, prime / 2, prime / 2 + 1, prime - 1, prime, (1 << 40) - 1, 1 << 40]
+  for a in edges {
+    for b in edges {
+      check_product(a, b, prime)
+      check_product(-a, b, prime)
+    }
+  }
+}
+
+test "reducing keeps the remainder" (number: Exact) {
+  for prime in primes.all {
+    var values = [F64(number); width]
+    Modulus(prime).reduce(edit values)
+    expect_reduced(values, number, prime)
+  }
+}
+
+expect total([1.0, -2.0, 3.0, 0.0, 0.0, 0.0, 0.0, F64(1 << 53)]) == (1 << 53) + 2
