@@ -22,6 +22,13 @@ pub fn count_draws(rows: [List<Bool>]) -> i128 {
   total
 }
 
+// Counts the draws that are left if this person may take no task but this one.
+pub fn count_pair_draws(rows: [List<Bool>], person: Int, task: Int) -> i128 {
+  var narrowed = copy rows
+  for other, edit is_allowed in narrowed[person] { is_allowed = is_allowed and other == task }
+  count_draws(narrowed)
+}
+
 pub fn rows_where(size: Size, is_allowed: fn(Int, Int) -> Bool) -> List<List<Bool>> {
   List.filled_by(size, person => List.filled_by(size, task => is_allowed(person, task)))
 }

@@ -9,6 +9,8 @@
 // - The next few are walked in Gray code order, so that a step flips one sign, and changes each
 //   row's sum by one small update.
 // - The rest take their signs from the walk's number, and the walks run on all cores.
+part ryser_pairs
+
 import parallel
 import ./lanes { Lanes, Modulus, times }
 import ./matrix { Matrix, max_size }
