@@ -45,7 +45,7 @@ pub spec fn are_remainders_of(remainders: [Int], number: Int) -> Bool {
 pub fn recombine(remainders: [Int]) -> i128 {
   require remainders.size <= all.size
   claim 0 <= result < product(all[..remainders.size])
-  claim every number: Int {
+  claim every number: i128 {
     if 0 <= number < product(all[..remainders.size]) and are_remainders_of(remainders, number) {
       result == number
     }
@@ -54,8 +54,15 @@ pub fn recombine(remainders: [Int]) -> i128 {
   var known: i128 = 0, covered: i128 = 1
   for k, remainder in remainders {
     invariant covered == product(all[..k]) and 0 <= known < covered
-    invariant every number: Int {
+    invariant every number: i128 {
       if number >= 0 and are_remainders_of(remainders, number) { known == number % covered }
+    }
+
+    prove covered * inverses[k] % all[k] == 1 by { cases k }
+    prove every number: i128 {
+      if number >= 0 { extends(number, covered, all[k], inverses[k]) }
+    } by {
+      if number >= 0 { one_more_prime(number, covered, all[k], inverses[k]) }
     }
 
     gap = (remainder - known).floor_mod(all[k])
@@ -64,4 +71,36 @@ pub fn recombine(remainders: [Int]) -> i128 {
   }
 
   known
+}
+
+// Whether a step of Garner's method takes the remainder under `covered` to that under one more
+// prime.
+spec fn extends(number: Int, covered: Int, prime: Int, inverse: Int) -> Bool {
+  if covered <= 0 or prime <= 0 { return false }
+
+  gap = (number % prime - number % covered).floor_mod(prime)
+  number % covered + gap * inverse % prime * covered == number % (covered * prime)
+}
+
+proof fn one_more_prime(number: Int, covered: Int, prime: Int, inverse: Int) {
+  require number >= 0, covered > 0, prime > 0, inverse >= 0, covered * inverse % prime == 1
+  claim extends(number, covered, prime, inverse)
+
+  quotient = number / covered
+  difference = number % prime - number % covered
+  gap = difference.floor_mod(prime)
+  skipped = number / prime + difference.floor_div(prime)
+  prove gap == quotient * covered - skipped * prime
+
+  excess = covered * inverse / prime
+  prove covered * inverse == excess * prime + 1
+  multiple = quotient * excess - skipped * inverse + quotient / prime
+  prove gap * inverse == multiple * prime + quotient % prime
+  division_is_unique(gap * inverse, prime, multiple, quotient % prime)
+  division_is_unique(
+    number,
+    covered * prime,
+    quotient / prime,
+    number % covered + quotient % prime * covered,
+  )
 }
