@@ -1,8 +1,7 @@
 import ./plain { Sample }
 
 fn choices_of(rows: [List<Bool>]) -> Choices {
-  tasks_of = rows.map(row => List.filled_by(row.size, task => Size(task)).filter(task => row[task]))
-  Choices { task_count: rows.size, tasks_of }
+  Choices { task_count: rows.size, tasks_of: plain.allowed_tasks(rows) }
 }
 
 test "the groups' counts multiply to the whole count" (sample: Sample) {

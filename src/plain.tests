@@ -33,6 +33,10 @@ pub fn rows_where(size: Size, is_allowed: fn(Int, Int) -> Bool) -> List<List<Boo
   List.filled_by(size, person => List.filled_by(size, task => is_allowed(person, task)))
 }
 
+pub fn allowed_tasks(rows: [List<Bool>]) -> List<List<Size>> {
+  rows.map(row => List.filled_by(row.size, task => Size(task)).filter(task => row[task]))
+}
+
 // A random square list, in which about `tenths` in ten of the pairs are allowed.
 pub data Sample { size: Int where 0 <= it <= 9, tenths: Int where 1 <= it <= 10, seed: u32 }
 
