@@ -1,0 +1,43 @@
+import ./plain { Sample }
+
+test "names are numbered as they appear" {
+  roster = parse("# The office\nAnn Lee: Bob, Cy\n\nBob: Cy, Ann Lee\nCy:\n")
+  expect roster.people.spellings == ["Ann Lee", "Bob", "Cy"]
+  expect roster.tasks.spellings == ["Bob", "Cy", "Ann Lee"]
+  expect roster.choices == Choices { task_count: 3, tasks_of: [[0, 1], [1, 2], []] }
+}
+
+test "a person's lines add up, and a repeated pair counts once" {
+  expect parse("A: x\nB: y\nA: y, x, y").choices.tasks_of == [[0, 1], [1]]
+}
+
+test "case, spaces and the way that an accent was typed don't make a new name" {
+  roster = parse("\u{feff}Zo\u{eb} : x\r\n  ZOE\u{308}:\tY\u{a0}\r\nZoe: y , X\r\n")
+  expect roster.people.spellings == ["Zo\u{eb}", "Zoe"] and roster.tasks.spellings == ["x", "Y"]
+  expect roster.choices.tasks_of == [[0, 1], [1, 0]]
+}
+
+test "a line that can't be understood is refused, with its number" {
+  expect parse("A: x\n\nB x") fails :bad_line(3, :no_colon)
+  expect parse("A: x B: y") fails :bad_line(1, :many_colons)
+  expect parse("A, B: x, y") fails :bad_line(1, :many_people)
+  expect parse(each(": x", "A: x,", "A: x, , y")) fails :bad_line(1, :blank_name)
+  expect parse(['A', ':', 0xff]) fails :bad_line(1, :not_utf8)
+}
+
+test "a list needs a person, and no more tasks than people" {
+  expect parse(each("", "# nobody yet\n")) fails :nobody
+  expect parse("Ann: Bob\nBob: Ann, Anne") fails :spare_tasks(_, _)
+}
+
+test "a list reads back as the pairs that were written" (sample: Sample) {
+  if sample.size == 0 { return }
+
+  written = plain.allowed_tasks(sample.rows()).map(tasks => tasks.map(task => "t{task}"))
+  var text = ""
+  for person, tasks in written { text.add("p{person}: {tasks.join(", ")}\n") }
+
+  roster = parse(text)
+  expect roster.choices.tasks_of.map(tasks => tasks.map(task => roster.tasks.spellings[task]))
+    == written
+}
