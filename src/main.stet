@@ -3,25 +3,42 @@ import cli
 import io
 import system
 import ./report
+import ./requests
 import ./roster
 import ./tally
 
 // Counts the valid draws of a gift exchange, or any one-to-one matching of people to tasks.
 // FILE has a line such as `Ann: Bob, Cy` for each person's choices, and - is standard input.
-data Options { file: cli.FileOrDash }
+// A PAIR such as Ann:Bob prints that pair's odds, and Ann alone prints those of all her choices.
+data Options {
+  file: cli.FileOrDash,
+  requests: List<Text>,
+  all: Bool,  // print the odds of every allowed pair
+} where not all or requests.is_empty(), "give either --all or the pairs, not both"
 
-Options is cli.Cli { file as "FILE" }
+Options is cli.Cli { file as "FILE", requests as "PAIR", all as "-a --all" }
 
 // Why there's no answer, in words for the user.
 type Refusal { message: Text }
 
-fn answer(input: [u8]) -> Text {
+fn answer(input: [u8], asked: [Text], wants_all: Bool) -> Text {
   listed = roster.parse(input) catch e { fail Refusal { message: report.list_error(e) } }
-  counted = tally.count(listed.choices, []) catch group {
+
+  var pairs = if wants_all { requests.all_allowed(listed) } else { [] }
+  for request in asked {
+    found = requests.pairs_for(listed, request) catch unknown {
+      fail Refusal { message: report.unknown_name(unknown) }
+    }
+
+    pairs.append(found)
+  }
+
+  counted = tally.count(listed.choices, pairs) catch group {
     fail Refusal { message: report.group_too_large(listed, group) }
   }
 
-  report.summary(listed, counted)
+  summary = report.summary(listed, counted)
+  if pairs.is_empty() { summary } else { "{summary}\n{report.pair_table(listed, pairs, counted)}" }
 }
 
 fn complain(exit_code: u8, message: Str) -> u8 {
@@ -31,7 +48,10 @@ fn complain(exit_code: u8, message: Str) -> u8 {
 fn main() -> u8 {
   options = cli.read<Options>("draws") catch e { return cli.report(e) }
   input = io.reader_or_stdin(options.file.path()).read_all() catch e { return complain(2, "{e}") }
-  output = answer(input) catch refusal { return complain(1, refusal.message) }
+  output = answer(input, options.requests, options.all) catch refusal {
+    return complain(1, refusal.message)
+  }
+
   io.with_stdout(print => print(output)) catch e {
     return complain(3, "the output is incomplete: {e}")
   }

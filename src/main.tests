@@ -1,6 +1,7 @@
 // These tests run the real main on a simulated machine.
 import tasks
 import server/scenarios { CommandResult, run_command, start_command }
+import ./plain { Sample }
 
 const office = """
   # Nobody draws themselves, and Ann and Bob are a couple.
@@ -26,6 +27,99 @@ test "it prints the number of draws" with scenarios {
       == CommandResult { stdout: "3 people, 3 tasks, 2 independent groups\nValid draws: 2\n" }
     expect run_command("-", input: "A: x\nB: x")
       == CommandResult { stdout: "2 people, 1 task\nValid draws: 0\n" }
+  })
+}
+
+test "it prints the odds of the pairs and people that are asked about" with scenarios {
+  expected = """
+    5 people, 5 tasks
+    Valid draws: 24
+
+    Person  Task  Draws  Odds      Chance
+    Cy      Ann       8   1/3      33.33%
+    Cy      Bob       8   1/3      33.33%
+    Cy      Di        4   1/6      16.67%
+    Cy      Ed        4   1/6      16.67%
+    Ann     Bob       0   0/1  impossible
+
+    """
+  with_tool(() => {
+    expect run_command("office Cy ann:BOB") == CommandResult { stdout: expected }
+  })
+}
+
+test "it points out forced pairs, and allowed ones that can't be drawn" with scenarios {
+  expected = """
+    3 people, 3 tasks, 2 independent groups
+    Valid draws: 2
+
+    Person  Task  Draws  Odds      Chance
+    A       x         1   1/2      50.00%
+    A       y         1   1/2      50.00%
+    B       y         1   1/2      50.00%
+    B       x         1   1/2      50.00%
+    C       x         0   0/1  impossible
+    C       z         2   1/1      forced
+
+    """
+  with_tool(() => {
+    expect run_command("- --all", input: "A: x, y\nB: y, x\nC: x, z")
+      == CommandResult { stdout: expected }
+  })
+}
+
+test "with no draw, every pair is impossible" with scenarios {
+  expected = """
+    2 people, 1 task
+    Valid draws: 0
+
+    Person  Task  Draws  Odds      Chance
+    A       x         0     -  impossible
+
+    """
+  with_tool(() => {
+    expect run_command("- A", input: "A: x\nB: x") == CommandResult { stdout: expected }
+  })
+}
+
+// The words of a pair's row, worked out in small numbers.
+fn plain_row(rows: [List<Bool>], person: Int, task: Int) -> Text {
+  total = Int(plain.count_draws(rows))
+  count = Int(plain.count_pair_draws(rows, person, task))
+  odds = if total == 0 { "-" } else { "{count / count.gcd(total)}/{total / count.gcd(total)}" }
+  chance = if count == 0 {
+    "impossible"
+  } else if count == total {
+    "forced"
+  } else {
+    "{((F64(10_000 * count) / F64(total)).round() / 100.0).to_fixed(2)}%"
+  }
+
+  "p{person} t{task} {count.with_commas()} {odds} {chance}"
+}
+
+test "all that it prints matches a plain count" (sample: Sample) {
+  rows = sample.rows()
+  if rows.is_empty() { return }
+
+  var input = "", expected = List<Text>()
+  for person, allowed in plain.allowed_tasks(rows) {
+    input.add("p{person}: {allowed.map(task => "t{task}").join(", ")}\n")
+    for task in allowed { expected.push(plain_row(rows, person, task)) }
+  }
+
+  output = answer(input, [], true)
+  lines = output.lines()
+  expect lines[1] == "Valid draws: {Int(plain.count_draws(rows)).with_commas()}"
+  expect lines.filter(line => line.starts_with("p")).map(line => line.words().list().join(" "))
+    == expected
+}
+
+test "a name that isn't in the list is refused" with scenarios {
+  with_tool(() => {
+    expect run_command("office Ann Flo:Ann") == refused("\"Flo\" has no line in the list")
+    expect run_command("office Ann:Flo") == refused("\"Flo\" isn't among anyone's choices")
+    expect run_command("office Ann:") == refused("\"\" isn't among anyone's choices")
   })
 }
 
@@ -55,6 +149,7 @@ test "a wrong command line or a missing file ends with 2" with scenarios {
     expect run_command("x")
       == CommandResult { exit_code: 2, stderr: "draws: \"x\": no such file or folder\n" }
     expect run_command("").exit_code == 2
+    expect run_command("office --all Ann").exit_code == 2
     expect run_command("--help").stdout.contains("usage")
   })
 }
@@ -77,7 +172,7 @@ test "a damaged list is answered or refused, without a panic or a hang" (
   if new_byte is some(byte) { input[index] = byte } else { input.truncate(index) }
 
   text = tasks.isolated(limits: tasks.Limits { cpu: :total(5s), memory: 1 << 28 }, () => {
-    answer(input) catch refusal { refusal.message }
+    answer(input, [], true) catch refusal { refusal.message }
   })
 
   expect not text.is_empty()

@@ -1,8 +1,11 @@
 // The words that the organizer reads.
 import big { Nat }
+import unicode
 import ./matrix
+import ./odds { Chance }
+import ./requests { UnknownName }
 import ./roster { ListError, Names, Roster }
-import ./tally { GroupTooLarge, Tally }
+import ./tally { GroupTooLarge, Pair, Tally }
 
 pub fn summary(roster: Roster, tally: Tally) -> Text {
   people = roster.people.spellings.size.with_noun("person", "people")
@@ -13,6 +16,42 @@ pub fn summary(roster: Roster, tally: Tally) -> Text {
 fn describe_groups(sizes: [Size]) -> Text {
   if sizes.size < 2 { return "" }
   ", {sizes.size.with_commas()} independent groups"
+}
+
+// Returns a table with a row for each of the pairs that the tally counted.
+pub fn pair_table(roster: Roster, pairs: [Pair], tally: Tally) -> Text {
+  require pairs.size == tally.pair_counts.size
+
+  var rows: List<List<Text>> = [["Person", "Task", "Draws", "Odds", "Chance"]]
+  for index, pair in pairs {
+    count = tally.pair_counts[index]
+    rows.push([
+      roster.people.spellings[pair.person],
+      roster.tasks.spellings[pair.task],
+      with_commas(count),
+      describe_odds(count, tally.total),
+      describe_chance(odds.chance(count, tally.total)),
+    ])
+  }
+
+  unicode.format_table(rows, [:left, :left, :right, :right, :right])
+}
+
+fn describe_odds(count: Nat, total: Nat) -> Text {
+  if total.is_zero() { return "-" }  // With no draw to pick, there are no odds.
+
+  fraction = odds.fraction(count, total)
+  "{fraction.numerator}/{fraction.denominator}"
+}
+
+fn describe_chance(chance: Chance) -> Text {
+  match chance {
+    :impossible => "impossible"
+    :remote => "<0.01%"
+    :about(points) => "{points / 100}.{(points % 100).zero_pad(2)}%"
+    :nearly_certain => ">99.99%"
+    :forced => "forced"
+  }
 }
 
 fn with_commas(number: Nat) -> Text {
@@ -48,4 +87,11 @@ pub fn group_too_large(roster: Roster, group: GroupTooLarge) -> Text {
   first = roster.people.spellings[group.people[0]]
   "{first} is in a group of {group.people.size} people whose draws depend on each other, "
     + "and the most that can be counted is {matrix.max_size}"
+}
+
+pub fn unknown_name(unknown: UnknownName) -> Text {
+  match unknown {
+    :person(name) => "\"{name}\" has no line in the list"
+    :task(name) => "\"{name}\" isn't among anyone's choices"
+  }
 }

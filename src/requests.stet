@@ -1,0 +1,24 @@
+// Finds the pairs that the organizer asks about.
+import ./roster { Roster }
+import ./tally { Pair }
+
+pub type UnknownName = person(Text) | task(Text)
+
+// `Ann:Bob` asks about that pair, whether it's allowed or not. `Ann` asks about all her choices.
+pub fn pairs_for(roster: Roster, request: Str) -> List<Pair> {
+  (person_name, task_name) = request.cut(':')
+  person = roster.people.find(person_name) else fail UnknownName.person(person_name)
+  name = task_name else return allowed_for(roster, person)
+  task = roster.tasks.find(name) else fail UnknownName.task(name)
+  [Pair { person, task }]
+}
+
+pub fn all_allowed(roster: Roster) -> List<Pair> {
+  var pairs = List<Pair>()
+  for person in 0..roster.choices.tasks_of.size { pairs.append(allowed_for(roster, person)) }
+  pairs
+}
+
+fn allowed_for(roster: Roster, person: Size) -> List<Pair> {
+  roster.choices.tasks_of[person].map(task => Pair { person, task })
+}
