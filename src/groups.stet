@@ -54,5 +54,6 @@ fn find_draw(choices: Choices) -> List<Size>? {
 pub fn Group.matrix(self, choices: Choices) -> Matrix {
   require @people.size <= matrix.max_size
 
+  // allow(slow-guard): it looks at no more than 32 rows.
   Matrix { rows: @people.map(person => @tasks.map(task => choices.tasks_of[person].has(task))) }
 }

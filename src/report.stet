@@ -30,6 +30,7 @@ pub fn pair_table(roster: Roster, pairs: [Pair], tally: Tally) -> Text {
       roster.tasks.spellings[pair.task],
       with_commas(count),
       describe_odds(count, tally.total),
+      // allow(slow-guard): comparing two counts is quicker than printing one.
       describe_chance(odds.chance(count, tally.total)),
     ])
   }

@@ -48,6 +48,7 @@ pub fn parse(input: [u8]) -> Roster {
   Roster {
     people,
     tasks,
+    // allow(slow-guard): it is one more pass over the pairs that were just read.
     choices: Choices { task_count, tasks_of: allowed.map(set => set.keys()) },
   }
 }
