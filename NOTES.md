@@ -15,3 +15,21 @@
 4. A pair is called impossible only if its count is zero, and forced only if it's in every draw.
 5. The odds are exact, and rounding never makes an open pair look impossible or certain.
 6. A list or a request that can't be understood is refused, and never counted as something else.
+
+## Other rules
+- Names that differ only in case, in spaces at either end or in how an accent was typed are the
+  same name, which is printed as it was first spelled among the people, or among the tasks.
+- A name can't hold a colon or a comma. A blank name, as after a trailing comma, is refused.
+- A line that begins with `#` is a comment. Anywhere else, `#` is part of a name.
+- A person may have several lines, which add up. A pair that's listed twice counts once.
+- Only the listed pairs are allowed, so someone may draw themselves just if their line says so.
+- A person may have no choices, and then there's no draw. A list with nobody in it is refused.
+- A pair that isn't allowed may be asked about, and is impossible. A person who has no line, or a
+  task that nobody lists, is refused.
+- Pairs are printed in the order that they were asked for, and a person's in the order listed.
+- A percentage is rounded to two places, with a tie going up. An open pair that would round to 0% or
+  100% is shown as `<0.01%` or `>99.99%`.
+- With no valid draw, every pair is impossible and its odds are `-`. That answer is given for a list
+  of any size.
+- A group is a smallest set of people who take the same tasks between them in every draw, so a
+  forced pair is a group of one.
