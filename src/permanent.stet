@@ -16,6 +16,8 @@ fn rebuild(matrix: Matrix, remainder_under: pure fn(Prime) -> Int) -> Count {
   }
 
   remainders = primes.enough_for(matrix.bound()).map(prime => remainder_under(prime))
+
+  // The primes' product exceeds the bound, and so exceeds the count.
   prove matrix.draws() < primes.product(primes.all[..remainders.size])
   prove if every prime in primes.all { remainder_under(prime) == matrix.draws() % prime } {
     primes.are_remainders_of(remainders, matrix.draws())

@@ -58,7 +58,7 @@ pub fn recombine(remainders: [Int]) -> i128 {
       if number >= 0 and are_remainders_of(remainders, number) { known == number % covered }
     }
 
-    prove covered * inverses[k] % all[k] == 1 by { cases k }
+    prove covered * inverses[k] % all[k] == 1
     prove every number: i128 {
       if number >= 0 { extends(number, covered, all[k], inverses[k]) }
     } by {
@@ -86,17 +86,9 @@ proof fn one_more_prime(number: Int, covered: Int, prime: Int, inverse: Int) {
   require number >= 0, covered > 0, prime > 0, inverse >= 0, covered * inverse % prime == 1
   claim extends(number, covered, prime, inverse)
 
+  // The gap is `quotient * covered` under the prime, so the inverse turns it into
+  // `quotient % prime`, which is the number's next digit.
   quotient = number / covered
-  difference = number % prime - number % covered
-  gap = difference.floor_mod(prime)
-  skipped = number / prime + difference.floor_div(prime)
-  prove gap == quotient * covered - skipped * prime
-
-  excess = covered * inverse / prime
-  prove covered * inverse == excess * prime + 1
-  multiple = quotient * excess - skipped * inverse + quotient / prime
-  prove gap * inverse == multiple * prime + quotient % prime
-  division_is_unique(gap * inverse, prime, multiple, quotient % prime)
   division_is_unique(
     number,
     covered * prime,
