@@ -15,6 +15,10 @@ pub inline fn times(a: Lanes, b: Lanes) -> Lanes {
   product
 }
 
+pub inline fn add(edit sum: Lanes, more: Lanes) {
+  for lane in 0..width { sum[lane] += more[lane] }
+}
+
 pub inline fn add_product(edit sum: Lanes, a: Lanes, b: Lanes) {
   for lane in 0..width { sum[lane] = a[lane].mul_add(b[lane], sum[lane]) }
 }

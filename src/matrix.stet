@@ -15,6 +15,20 @@ pub data Matrix { rows: List<List<Bool>> }
 
 pub fn Matrix.size(self) -> Size { @rows.size }
 
+// A set of columns, with a bit for each.
+pub type Columns = u32
+
+pub fn has(columns: Columns, column: Int) -> Bool { (columns >> column) & 1 == 1 }
+
+// Returns the columns that each row allows.
+pub fn Matrix.bit_rows(self) -> List<Columns> {
+  @rows.map(row => {
+    var columns: Columns = 0
+    for column, is_allowed in row { columns |= u32(Int(is_allowed)) << column }
+    columns
+  })
+}
+
 // The number of valid draws, which is the matrix's permanent.
 pub spec fn Matrix.draws(self) -> Int { ways_to_draw(@rows, @rows.map(_ => true), 0) }
 

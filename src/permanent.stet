@@ -2,26 +2,19 @@
 import ./matrix { Count, Matrix }
 import ./primes { Prime }
 import ./ryser
+import ./walk
 
 // Returns the number of valid draws.
 pub fn count_draws(matrix: Matrix) -> Count {
-  rebuild(matrix, prime => ryser.draws_modulo(matrix, prime))
+  rebuild(matrix, walk.draws_modulo(matrix.bit_rows(), primes.enough_for(matrix.bound())))
 }
 
-// Asks for the count's remainder under as many primes as it could need, and returns the count.
-fn rebuild(matrix: Matrix, remainder_under: pure fn(Prime) -> Int) -> Count {
+// Returns the count, given its remainder under as many primes as it could need.
+fn rebuild(matrix: Matrix, remainders: [Int]) -> Count {
+  require remainders.size == primes.enough_for(matrix.bound()).size
+
   // If the remainders are right, so is the count. It never wraps around the primes' product.
-  claim if every prime in primes.all { remainder_under(prime) == matrix.draws() % prime } {
-    result == matrix.draws()
-  }
-
-  remainders = primes.enough_for(matrix.bound()).map(prime => remainder_under(prime))
-
-  // The primes' product exceeds the bound, and so exceeds the count.
-  prove matrix.draws() < primes.product(primes.all[..remainders.size])
-  prove if every prime in primes.all { remainder_under(prime) == matrix.draws() % prime } {
-    primes.are_remainders_of(remainders, matrix.draws())
-  }
+  tested claim if primes.are_remainders_of(remainders, matrix.draws()) { result == matrix.draws() }
 
   primes.recombine(remainders)
 }

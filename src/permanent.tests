@@ -24,7 +24,8 @@ test "counts that need two primes are rebuilt" {
 
 test "the largest count is rebuilt from three primes" {
   everything = Matrix { rows: rows_where(matrix.max_size, (_, _) => true) }
-  expect rebuild(everything, prime => Int(matrix.max_count % prime)) == matrix.max_count
+  remainders = primes.all.map(prime => Int(matrix.max_count % prime))
+  expect rebuild(everything, remainders) == matrix.max_count
 }
 
 test "the check rejects counts that are off for a person, or for a task" {

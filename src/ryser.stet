@@ -106,45 +106,9 @@ inline fn block_product(sums: [Lanes; max_size], block: Int) -> Lanes {
   times(first_half, second_half)
 }
 
-// Adds up one walk's terms. With a fixed number of blocks, the loops over rows unroll.
-simd fn walk_terms<blocks>(layout: Layout, walk: Int, modulus: Modulus) -> Int {
-  var sums = layout.first_row_sums(walk), signs = layout.first_signs(walk), total = lanes.zeros
-  for step in 1..=u32(1) << layout.walked_columns {
-    var product = block_product(sums, 0)
-    for block in 1..blocks { product = modulus.times(product, block_product(sums, block)) }
-    lanes.add_product(edit total, signs, product)
-
-    (column, new_sign) = layout.flip_after(step)
-    for row in 0..blocks * block_rows {
-      lanes.add_product(edit sums[row], new_sign, [layout.gains[column][row]; lanes.width])
-    }
-
-    signs = times(signs, [-1.0; lanes.width])
-    if step % steps_between_reductions == 0 { modulus.reduce(edit total) }
-  }
-
-  lanes.total(total)
-}
-
-fn Layout.sum_of_terms(self, walk: Int, modulus: Modulus) -> Int {
-  match @block_count() {
-    1 => walk_terms<1>(self, walk, modulus)
-    2 => walk_terms<2>(self, walk, modulus)
-    3 => walk_terms<3>(self, walk, modulus)
-    4 => walk_terms<4>(self, walk, modulus)
-  }
-}
-
 // Divides a sum over all the walks by 2^(n-1), under the prime.
 fn Layout.unscaled(self, sum: Int, prime: Prime) -> Int {
   var remainder = sum.floor_mod(prime)
   for _ in 1..@size { remainder = (remainder + remainder % 2 * prime) / 2 }
   remainder
-}
-
-// Returns the remainder of the number of draws.
-pub fn draws_modulo(matrix: Matrix, prime: Prime) -> Int {
-  layout = Layout(matrix)
-  sums = parallel.filled_by(layout.walk_count(), walk => layout.sum_of_terms(walk, Modulus(prime)))
-  layout.unscaled(sums.sum(), prime)
 }

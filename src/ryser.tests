@@ -1,28 +1,6 @@
 import random
 import ./plain { Sample, rows_where }
 
-fn check_draws(rows: List<List<Bool>>) {
-  expected = plain.count_draws(rows)
-  for prime in primes.all {
-    expect draws_modulo(Matrix { rows }, prime) == expected % prime
-  }
-}
-
-test "the alternating sum gives the plain count" (sample: Sample) { check_draws(sample.rows()) }
-
-test "it does so at each size, up to counts that are larger than a prime" {
-  var rng = random.new(1)
-  check_draws(rows_where(each(0..=13), (_, _) => rng.below(10) < 8))
-}
-
-test "it adds up several walks" {
-  // 20 people in a row, who may each stay or swap with a neighbor, have a Fibonacci number of
-  // draws.
-  matrix = Matrix { rows: rows_where(20, (person, task) => (person - task).abs() <= 1) }
-  expect Layout(matrix).walk_count() == 4
-  expect draws_modulo(matrix, primes.all[0]) == 10_946
-}
-
 // One term, straight from the formula. `negative` has a bit for each column whose sign is minus.
 fn plain_term(rows: [List<Bool>], negative: Int, prime: Prime) -> i128 {
   var term: i128 = if negative.count_ones() % 2 == 0 { 1 } else { -1 }
@@ -38,20 +16,6 @@ fn plain_term(rows: [List<Bool>], negative: Int, prime: Prime) -> i128 {
   }
 
   term
-}
-
-// A whole sum takes too long at these sizes, so this shortens a walk to 512 steps. Walk 0 of a
-// dense matrix has the largest row sums that there can be.
-test "a walk through a large matrix adds up the formula's terms" {
-  var rng = random.new(2)
-  (size, tenths, walk) = each((16, 9, 5), (17, 10, 0), (24, 7, 1234), (25, 9, 1), (32, 10, 0))
-  rows = rows_where(size, (_, _) => rng.below(10) < tenths)
-  layout = Layout { ..Layout(Matrix { rows }), walked_columns: 9 }
-  prime = primes.all[2]
-
-  var expected: i128 = 0
-  for negative in walk << 12..(walk + 1) << 12 { expected += plain_term(rows, negative, prime) }
-  expect (layout.sum_of_terms(walk, Modulus(prime)) - expected) % prime == 0
 }
 
 fn check_pair_draws(rows: List<List<Bool>>, prime: Prime) {
