@@ -20,6 +20,8 @@ fn pascals_triangle() -> [[F64; max_size + 1]; max_size + 1] {
   triangle
 }
 
+pub const max_offset = 31
+
 const rounds = 3
 
 // Returns an offset for each row. Each in turn takes the one that zeroes the most of the terms that
@@ -56,8 +58,8 @@ fn spared(inside: Int, outside: Int, offset: Int, extra: Int) -> F64 {
 }
 
 fn best_offset(inside: Int, outside: Int, nonzero: Shares) -> Int {
-  var best = 0, most_zeroed = -1.0
-  for offset in 0..=inside {
+  var best = 1, most_zeroed = -1.0
+  for offset in 1..=min(inside, max_offset) {
     var zeroed = 0.0
     for extra in 0..=outside {
       zeroed += nonzero[offset + extra] * binomials[outside][extra]

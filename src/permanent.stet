@@ -1,12 +1,32 @@
 // One group's exact counts, put together from their remainders under several primes.
 import ./matrix { Count, Matrix }
 import ./primes { Prime }
-import ./ryser
 import ./walk
 
-// Returns the number of valid draws.
-pub fn count_draws(matrix: Matrix) -> Count {
-  rebuild(matrix, walk.draws_modulo(matrix.bit_rows(), primes.enough_for(matrix.bound())))
+// `pairs[person][task]` is the number of draws that pair them.
+pub data Counts { total: Count, pairs: List<List<Count>> }
+
+// Counts the valid draws, and the pairs of the first `asked` people.
+pub fn count(matrix: Matrix, asked: Size) -> Counts {
+  require asked <= matrix.size()
+  tested claim result.pairs.size == asked
+  tested claim every counts in result.pairs {
+    counts.size == matrix.size() and counts.sum() == result.total
+  }
+
+  under = primes.enough_for(matrix.bound())
+  sums = walk.add_up(matrix.bit_rows(), asked, under)
+  total = rebuild(matrix, List.filled_by(under.size, k => sums[k].total.floor_mod(under[k])))
+  pairs: List<List<Count>> = List.filled_by(asked, person => List.filled_by(matrix.size(), task => {
+    if not matrix.rows[person][task] { return 0 }
+    Count(primes.recombine(sums.map(under_prime => under_prime.pairs[person][task])))
+  }))
+
+  if not adds_up(pairs, total) {
+    panic("each person's and each task's counts add up to the total")
+  }
+
+  Counts { total, pairs }
 }
 
 // Returns the count, given its remainder under as many primes as it could need.
@@ -17,27 +37,6 @@ fn rebuild(matrix: Matrix, remainders: [Int]) -> Count {
   tested claim if primes.are_remainders_of(remainders, matrix.draws()) { result == matrix.draws() }
 
   primes.recombine(remainders)
-}
-
-// Returns, for each person and task, the number of draws that pair them. `total` is the number of
-// all draws, which makes it the bound on each of these.
-pub fn count_pair_draws(matrix: Matrix, total: Count) -> List<List<Count>> {
-  claim result.size == matrix.size()
-  claim every counts in result { counts.size == matrix.size() and counts.sum() == total }
-
-  remainders = primes.enough_for(total).map(prime => ryser.pair_draws_modulo(matrix, prime))
-  pairs: List<List<Count>> = List.filled_by(
-    matrix.size(),
-    person => List.filled_by(matrix.size(), task => {
-      Count(primes.recombine(remainders.map(under_prime => under_prime[person][task])))
-    }),
-  )
-
-  if not adds_up(pairs, total) {
-    panic("each person's and each task's counts add up to the total")
-  }
-
-  pairs
 }
 
 // In each draw a person has one task, and a task has one person. The total comes from a sum of its

@@ -2,22 +2,23 @@ import ./plain { Sample, rows_where }
 
 test "the total and each pair's count are the plain ones" (sample: Sample) {
   rows = sample.rows()
-  total = count_draws(Matrix { rows })
-  expect total == plain.count_draws(rows)
+  counted = count(Matrix { rows }, rows.size)
+  expect counted.total == plain.count_draws(rows)
 
-  for person, counts in count_pair_draws(Matrix { rows }, total) {
-    for task, count in counts { expect count == plain.count_pair_draws(rows, person, task) }
+  for person, counts in counted.pairs {
+    for task, draws in counts { expect draws == plain.count_pair_draws(rows, person, task) }
   }
 }
 
 test "counts that need two primes are rebuilt" {
   // The derangements of 17, of which each pair is in one 16th.
   matrix = Matrix { rows: rows_where(17, (person, task) => person != task) }
-  expect count_draws(matrix) == 130_850_092_279_664
+  counted = count(matrix, 17)
+  expect counted.total == 130_850_092_279_664
 
-  for person, counts in count_pair_draws(matrix, 130_850_092_279_664) {
-    for task, count in counts {
-      expect count == if person == task { 0 } else { 8_178_130_767_479 }
+  for person, counts in counted.pairs {
+    for task, draws in counts {
+      expect draws == if person == task { 0 } else { 8_178_130_767_479 }
     }
   }
 }

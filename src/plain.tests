@@ -1,5 +1,7 @@
 // A slow, obvious way to count draws, and lists to try it on. It calls none of the program's code.
 import random
+import ./primes { Prime }
+import ./sums { Sums }
 
 // Counts the ways to give each person a different task that their row allows.
 pub fn count_draws(rows: [List<Bool>]) -> i128 {
@@ -48,3 +50,16 @@ pub fn Sample.rows(self) -> List<List<Bool>> {
 // With everyone allowed there are n! draws, and 44 ways for five people not to draw themselves.
 expect count_draws(rows_where(5, (_, _) => true)) == 120
 expect count_draws(rows_where(5, (person, task) => person != task)) == 44
+
+// Checks the sums under each prime, for the total and for the first `asked` rows' allowed pairs.
+pub fn expect_remainders(rows: [List<Bool>], asked: Size, under: [Prime], found: [Sums]) {
+  total = count_draws(rows)
+  for k, prime in under { expect (found[k].total - total) % prime == 0 }
+
+  for person, tasks in allowed_tasks(rows[..asked]) {
+    for task in tasks {
+      count = count_pair_draws(rows, person, task)
+      for k, prime in under { expect (found[k].pairs[person][task] - count) % prime == 0 }
+    }
+  }
+}

@@ -8,6 +8,7 @@
 import masks
 import cpu/filters
 import ./matrix { Columns, max_size }
+import ./offsets
 
 pub const columns = 16
 pub const width = 32
@@ -20,18 +21,24 @@ const word_count = 1 << (columns - word_columns)
 
 type Mask = [u16; width]
 const no_bits: Mask = [u16(0); width]
+const all_bits: Mask = [u16(0xffff); width]
 
 // A row has a mask for each count of its columns from 0 to 9, and three empty ones on either side.
 const margin = 3
 const masks_per_row = mask_columns + 1 + margin
 
-// A number for each row.
-pub type Factors = [i16; max_size]
+// A row's factor, for a subset that has none of the sieve's columns. It can have no more than the
+// 16 other columns, and its offset is at least 1.
+pub type Factor = i16 where -offsets.max_offset <= it < max_size - columns
+pub type Factors = [Factor; max_size]
 
-// What each row's factor gains from a subset of the columns.
-pub fn gains(rows: [Columns], subset: Columns) -> Factors {
-  var counts = [i16(0); max_size]
-  for row, allowed in rows { counts[row] = i16((allowed & subset).count_ones()) }
+pub type Gain = i16 where 0 <= it <= columns
+pub type Gains = [Gain; max_size]
+
+// What each row's factor gains from up to 16 columns.
+pub fn gains(rows: [Columns], subset: Columns) -> Gains {
+  var counts = [Gain(0); max_size]
+  for row, allowed in rows { counts[row] = Gain((allowed & subset).count_ones()) }
   counts
 }
 
@@ -59,7 +66,8 @@ pub type Sieve {
   order: List<Size>,
   starts: [RowCount; last_rank + 2],  // Where the rows of each rank start.
   table: List<Mask>,
-  step_gains: List<Factors>,
+  unasked: [u16; max_size],  // All ones for a row that isn't asked about.
+  step_gains: List<Gains>,
 }
 
 type RowCount = Int where 0 <= it <= max_size
@@ -74,7 +82,8 @@ fn rank(row: Columns) -> Int {
   max(step_columns - (row >> first_step_column).trailing_zeros(), 0)
 }
 
-pub fn Sieve.new(rows: [Columns]) -> Sieve {
+// The first `asked` rows are those whose pairs are being counted.
+pub fn Sieve.new(rows: [Columns], asked: Size = 0) -> Sieve {
   require rows.size <= max_size
 
   order = List.filled_by(rows.size, row => Size(row)).sorted_by(row => rank(rows[row]))
@@ -88,7 +97,12 @@ pub fn Sieve.new(rows: [Columns]) -> Sieve {
   }
 
   step_gains = List.filled_by(1 << step_columns, k => gains(sorted, u32(k << first_step_column)))
-  Sieve { order, starts, table, step_gains }
+  var unasked = [u16(0); max_size]
+  for place, row in order {
+    unasked[place] = if row < asked { 0 } else { 0xffff }
+  }
+
+  Sieve { order, starts, table, unasked, step_gains }
 }
 
 // Sets each subset's bit in the mask for the number of the row's columns that it has.
@@ -103,44 +117,50 @@ fn sort_subsets(row: Columns, edit by_count: [Mask]) {
 
 // Returns where in the table each row's zeros would be if its factor gained 2 more. The next two
 // masks are for gains of 1 and 0. A factor that can't reach zero is pointed at empty masks.
-inline fn places(factors: Factors, gained: Factors) -> [u16; max_size] {
+inline fn places(factors: Factors, gained: Gains) -> [u16; max_size] {
   var found = [u16(0); max_size]
   for row in 0..max_size {
-    missing = (0 -% factors[row] -% gained[row]).clamp(-1, mask_columns + margin)
-    found[row] = u16.wrap(missing +% i16(margin - 2 + row * masks_per_row))
+    missing = (-factors[row] - gained[row]).clamp(-1, mask_columns + margin)
+    found[row] = u16(missing + i16(margin - 2 + row * masks_per_row))
   }
 
   found
 }
 
-inline fn add_zeros(edit zeros: Mask, more: Mask) {
-  for lane in 0..width { zeros[lane] |= more[lane] }
+// The terms that have a zero factor, and those that would even without any one asked row.
+type Zeros { any_factor: Mask, hopeless: Mask }
+
+inline fn Sieve.add_zeros(self, edit zeros: Zeros, row: Int, more: Mask) {
+  for lane in 0..width {
+    zeros.hopeless[lane] |= more[lane] & (zeros.any_factor[lane] | @unasked[row])
+    zeros.any_factor[lane] |= more[lane]
+  }
 }
 
 // Adds the zeros of the rows that have this pattern in the two columns that pick a step's mask.
-inline fn Sieve.add_varying<pattern>(self, edit zeros: [Mask; 4], at: [u16; max_size]) {
+inline fn Sieve.add_varying<pattern>(self, edit zeros: [Zeros; 4], at: [u16; max_size]) {
   for row in @starts[step_columns + pattern]..@starts[step_columns + pattern + 1] {
     nearby = @table[at[row]..Int(at[row]) + 3]
     for k in 0..4 {
-      add_zeros(edit zeros[k], nearby[2 - (k & pattern & 1) - (k & pattern) / 2])
+      @add_zeros(edit zeros[k], row, nearby[2 - (k & pattern & 1) - (k & pattern) / 2])
     }
   }
 }
 
-// Finds the subsets whose terms aren't zero, given the factors of the empty one.
-pub simd fn Sieve.sift(self, empty_factors: Factors, edit nonzero: Subsets) {
-  var factors = [i16(0); max_size]
+// Passes on each mask's number and its zeros.
+inline fn Sieve.each_mask(self, empty_factors: Factors, visit: fn(Int, Zeros)) {
+  var factors = [Factor(0); max_size]
   for place, row in @order { factors[place] = empty_factors[row] }
 
   table = @table[..]
   steady = @starts[step_columns + 1]
-  var zeros_before = [no_bits; max_size + 1], found = 0
+  var zeros_before = [Zeros { any_factor: no_bits, hopeless: no_bits }; max_size + 1]
   for step, gained in @step_gains {
     at = places(factors, gained)
     first_changed = @starts[max(step_columns - step.trailing_zeros(), 0)]
     var shared = zeros_before[first_changed]
     for row in first_changed..steady {
-      add_zeros(edit shared, table[Int(at[row]) + 2])
+      @add_zeros(edit shared, row, table[Int(at[row]) + 2])
       zeros_before[row + 1] = shared
     }
 
@@ -149,14 +169,42 @@ pub simd fn Sieve.sift(self, empty_factors: Factors, edit nonzero: Subsets) {
     @add_varying<2>(edit zeros, at)
     @add_varying<3>(edit zeros, at)
 
-    for k in 0..4 {
-      var left = no_bits
-      for lane in 0..width { left[lane] = ~zeros[k][lane] }
-      found = nonzero.add_words(found, 4 * step + k, left)
-    }
+    for k in 0..4 { visit(4 * step + k, zeros[k]) }
   }
+}
 
-  nonzero.unpack(found)
+inline fn without(mask: Mask, removed: Mask) -> Mask {
+  var left = no_bits
+  for lane in 0..width { left[lane] = mask[lane] & ~removed[lane] }
+  left
+}
+
+// Finds the subsets whose terms aren't zero, given the factors of the empty one.
+pub simd fn Sieve.sift(self, empty_factors: Factors, edit nonzero: Subsets) {
+  var words = 0
+  @each_mask(empty_factors, (number, zeros) => {
+    words = nonzero.add_words(words, number, without(all_bits, zeros.any_factor))
+  })
+
+  nonzero.unpack(words)
+}
+
+// Also finds those whose only zero factor is an asked row's, since that row's pairs leave it out.
+pub simd fn Sieve.sift_for_pairs(
+  self,
+  empty_factors: Factors,
+  edit nonzero: Subsets,
+  edit one_zero: Subsets,
+) {
+  var nonzero_words = 0, one_zero_words = 0
+  @each_mask(empty_factors, (number, zeros) => {
+    nonzero_words = nonzero.add_words(nonzero_words, number, without(all_bits, zeros.any_factor))
+    one_zero_words =
+      one_zero.add_words(one_zero_words, number, without(zeros.any_factor, zeros.hopeless))
+  })
+
+  nonzero.unpack(nonzero_words)
+  one_zero.unpack(one_zero_words)
 }
 
 // A list of subsets of the sieve's columns, in no special order.

@@ -24,16 +24,24 @@ pub fn count(choices: Choices, pairs: [Pair]) -> Tally {
     if group.people.size > matrix.max_size { fail GroupTooLarge { people: group.people.sorted() } }
   }
 
-  group_totals = all_groups.map(group => permanent.count_draws(group.matrix(choices)))
+  inside_groups = pairs_by_group(all_groups, choices, pairs)
+  group_counts = List.filled_by(all_groups.size, number => {
+    group = all_groups[number]
+    permanent.count(
+      group.matrix(choices),
+      if inside_groups.has(number) { group.people.size } else { 0 },
+    )
+  })
+
   var total = Nat.from_u64(1)
-  for group_total in group_totals { total = total.mul(to_nat(group_total)) }
+  for counts in group_counts { total = total.mul(to_nat(counts.total)) }
 
   // A pair whose person and task are in different groups is in no draw, and keeps its zero.
-  for number, inside in pairs_by_group(all_groups, choices, pairs) {
-    counts = permanent.count_pair_draws(all_groups[number].matrix(choices), group_totals[number])
-    elsewhere = total.div_rem(to_nat(group_totals[number])) else panic("each group has a draw")
+  for number, inside in inside_groups {
+    counts = group_counts[number]
+    elsewhere = total.div_rem(to_nat(counts.total)) else panic("each group has a draw")
     for pair in inside {
-      pair_counts[pair.index] = elsewhere.quotient.mul(to_nat(counts[pair.row][pair.column]))
+      pair_counts[pair.index] = elsewhere.quotient.mul(to_nat(counts.pairs[pair.row][pair.column]))
     }
   }
 

@@ -2,30 +2,38 @@
 //
 // The sieve tries every subset of the first columns. The others are walked in Gray code order, so
 // that a step adds or removes one column, and changes each row's factor by one small update.
-import parallel
+part walk_pairs
+
+import cpu/simd512
+import ./bins { Bins, Row }
 import ./lanes { Lanes, Modulus }
 import ./matrix { Columns, max_size }
 import ./offsets
 import ./primes { Prime }
-import ./sieve { Factors, Sieve, Subsets }
+import ./sums { Sums }
+import ./sieve { Factor, Factors, Gains, Sieve, Subsets }
 
 // A factor is at most 32, so the product of a block of eight is at most 2^40, and is exact.
 const block_rows = 8
 
+const max_blocks = max_size / block_rows
 const vectors_per_batch = sieve.width / lanes.width
+
+type BlockCount = Int where 0 <= it <= max_blocks
 
 // A matrix, laid out for walking.
 type Walk {
   rows: List<Columns>,
-  sieved_rows: [u16; max_size],  // Each row's part of the sieve's columns.
-  empty_factors: Factors,        // The factors of the empty subset's term.
-  gains: List<Factors>,          // What each walked column adds to the factors.
+  column_order: List<Int>,  // Where each of these rows' columns was in the matrix.
+  asked: Size,              // How many of the first rows have their pairs counted.
+  empty_factors: Factors,   // The factors of the empty subset's term.
+  gains: List<Gains>,       // What each walked column adds to the factors.
   sieve: Sieve,
 }
 
 // The padding leaves the permanent as it was. A small matrix gains people who can each take only a
 // task of their own, and the spare rows of a block have the factor 1.
-fn Walk.new(given: [Columns]) -> Walk {
+fn Walk.new(given: [Columns], asked: Size = 0) -> Walk {
   var padded = copy given
   for row in given.size..sieve.columns { padded.push(u32(1) << row) }
 
@@ -36,32 +44,34 @@ fn Walk.new(given: [Columns]) -> Walk {
     reordered
   })
 
-  var sieved_rows = [u16(0); max_size], empty_factors = [i16(1); max_size]
-  for row, offset in offsets.choose(rows) {
-    sieved_rows[row] = u16.wrap(rows[row])
-    empty_factors[row] = i16(-offset)
-  }
+  var empty_factors = [Factor(1); max_size]
+  for row, offset in offsets.choose(rows) { empty_factors[row] = Factor(-offset) }
 
   gains = List.filled_by(rows.size - sieve.columns, walked => {
     sieve.gains(rows, u32(1) << (sieve.columns + walked))
   })
 
-  Walk { rows, sieved_rows, empty_factors, gains, sieve: Sieve(rows) }
+  Walk { rows, column_order, asked, empty_factors, gains, sieve: Sieve(rows, asked) }
 }
 
 fn Walk.step_count(self) -> Int { 1 << @gains.size }
 
-fn Walk.block_count(self) -> Int { @rows.size.ceil_div(block_rows) }
+fn Walk.block_count(self) -> BlockCount { @rows.size.ceil_div(block_rows) }
 
 // The walked columns that are in the subset, and the factors that they give.
-type Position { subset: Columns, factors: Factors }
+type Position {
+  subset: Columns,
+  factors: Factors,
+  sieved_rows: [u16; max_size] = [u16(0); max_size],  // Each row's part of the sieve's columns.
+}
 
 fn walked_subset(step: Int) -> Columns { u32(step ^ (step >> 1)) << sieve.columns }
 
 fn Walk.each_position(self, first_step: Int, steps: Int, visit: fn(Position)) {
   subset = walked_subset(first_step)
-  var position = Position { subset, factors: sieve.gains(@rows, subset) }
-  for row in 0..max_size { position.factors[row] += @empty_factors[row] }
+  var position = Position { subset, factors: @empty_factors }
+  for row, gain in sieve.gains(@rows, subset) { position.factors[row] += gain }
+  for row, allowed in @rows { position.sieved_rows[row] = u16(allowed & 0xffff) }
 
   for step in first_step..first_step + steps {
     if step > first_step {
@@ -75,125 +85,192 @@ fn Walk.each_position(self, first_step: Int, steps: Int, visit: fn(Position)) {
   }
 }
 
-// As many of the sieve's subsets as fit in a vector, and a small number for each of them.
+// As many of the sieve's subsets as fit in a vector.
 type Batch = [u16; sieve.width]
-type Shorts = [i16; sieve.width]
+type Sign = i16 where -1 <= it <= 1
+type WholeFactor = i16 where -max_size < it < max_size  // Three of these multiply to an i16.
 
-inline fn batch_at(subsets: Subsets, at: Int) -> Batch {
+inline fn batch_at(subsets: [u16], at: Int) -> Batch {
   var batch = [u16(0); sieve.width]
-  batch.copy_from(subsets.items[at..at + sieve.width])
+  batch.copy_from(subsets[at..at + sieve.width])
   batch
 }
 
 // A term is negative if its subset leaves out an odd number of columns. Unused lanes get 0.
-inline fn Walk.signs(self, position: Position, batch: Batch, used_lanes: Int) -> Shorts {
+inline fn Walk.signs(
+  self,
+  position: Position,
+  batch: Batch,
+  used_lanes: Int,
+) -> [Sign; sieve.width] {
   left_out = u16(@rows.size - position.subset.count_ones())
   used = u16(min(used_lanes, sieve.width))
-  var signs = [i16(0); sieve.width]
+  var signs = [Sign(0); sieve.width]
   for lane in 0..sieve.width {
-    sign: i16 = if (u16(batch[lane].count_ones()) ^ left_out) & 1 == 0 { 1 } else { -1 }
+    sign: Sign = if (u16(batch[lane].count_ones()) ^ left_out) & 1 == 0 { 1 } else { -1 }
     signs[lane] = if u16(lane) < used { sign } else { 0 }
   }
 
   signs
 }
 
-inline fn Walk.factors(self, position: Position, batch: Batch, row: Int) -> Shorts {
-  var factors = [position.factors[row]; sieve.width]
-  for lane in 0..sieve.width {
-    factors[lane] +%= i16((batch[lane] & @sieved_rows[row]).count_ones())
+// Converts 32 numbers, in the steps that the processor has instructions for.
+inline fn to_floats(number_at: fn(Int) -> i32) -> [Lanes; vectors_per_batch] {
+  var floats = [lanes.zeros; vectors_per_batch]
+  for half in 0..2 {
+    var numbers = [i32(0); 16]
+    for lane in 0..16 { numbers[lane] = number_at(16 * half + lane) }
+    for k in 0..2 {
+      for lane in 0..8 { floats[2 * half + k][lane] = F64(numbers[8 * k + lane]) }
+    }
   }
 
-  factors
+  floats
 }
 
 // Multiplies the signs by a block's eight factors: three at a time in 16 bits, six in 32 bits, and
 // then all of them as floats.
 inline fn block_product(
-  signs: Shorts,
-  factors_of: fn(Int) -> Shorts,
+  signs: [Sign; sieve.width],
+  factors: [[WholeFactor; sieve.width]; block_rows],
 ) -> [Lanes; vectors_per_batch] {
-  var thirds = [[i16(1); sieve.width], [i16(1); sieve.width], signs]
-  for row in 0..block_rows {
-    factors = factors_of(row)
-    for lane in 0..sieve.width { thirds[row / 3][lane] *%= factors[lane] }
+  var thirds = [[i16(0); sieve.width]; 3]
+  for lane in 0..sieve.width {
+    thirds[0][lane] = factors[0][lane] * factors[1][lane] * factors[2][lane]
+    thirds[1][lane] = factors[3][lane] * factors[4][lane] * factors[5][lane]
+    thirds[2][lane] = factors[6][lane] * factors[7][lane] * signs[lane]
   }
 
-  var product = [lanes.zeros; vectors_per_batch]
-  for half in 0..2 {
-    var six = [i32(0); 16], rest = [i32(0); 16]
-    for lane in 0..16 {
-      six[lane] = i32(thirds[0][16 * half + lane]) * i32(thirds[1][16 * half + lane])
-      rest[lane] = i32(thirds[2][16 * half + lane])
-    }
-
-    for k in 0..2 {
-      for lane in 0..8 {
-        product[2 * half + k][lane] = F64(six[8 * k + lane]) * F64(rest[8 * k + lane])
-      }
-    }
-  }
-
+  var product = to_floats(lane => i32(thirds[0][lane]) * i32(thirds[1][lane]))
+  rest = to_floats(lane => i32(thirds[2][lane]))
+  for k in 0..vectors_per_batch { product[k] = lanes.times(product[k], rest[k]) }
   product
 }
 
-// Adds these subsets' terms to the sum under each prime.
-simd fn Walk.add_terms<blocks>(
+const chunk_size = 256
+
+// Some of a step's terms, with each block's factors multiplied out. The lanes that are left over in
+// the last batch have zero terms.
+type Chunk {
+  count: Int where 0 <= it <= chunk_size = 0,
+  subsets: [u16; chunk_size] = [u16(0); chunk_size],
+  products: [[F64; chunk_size]; max_blocks] = [[1.0; chunk_size]; max_blocks],
+  zero_rows: [Row; chunk_size] = [Row(0); chunk_size],
+}
+
+// Fills the chunk from the subsets, starting at `first`. Each of their terms has `zeros` factors
+// that are zero, which is 0 or 1. Such a factor is left out, and its row is noted.
+simd fn Walk.multiply<zeros>(
   self,
   position: Position,
   subsets: Subsets,
-  moduli: [Modulus],
-  edit sums: [Lanes],
+  first: Size,
+  edit chunk: Chunk,
 ) {
-  for at in 0..subsets.count by sieve.width {
-    batch = batch_at(subsets, at)
-    var products = [[lanes.zeros; vectors_per_batch]; blocks]
-    for block in 0..blocks {
-      signs = if block == 0 {
-        @signs(position, batch, subsets.count - at)
+  chunk.count = min(subsets.count - first, chunk_size)
+  for block in 0..@block_count() {
+    var allowed = [[u16(0); sieve.width]; block_rows]
+    var bases = [[Factor(0); sieve.width]; block_rows]
+    for row in 0..block_rows {
+      allowed[row] = [position.sieved_rows[block * block_rows + row]; sieve.width]
+      bases[row] = [position.factors[block * block_rows + row]; sieve.width]
+    }
+
+    var at = 0
+    while at < chunk.count {
+      batch = batch_at(subsets.items, first + at)
+      var signs = [Sign(1); sieve.width], zero_rows = [Row(0); sieve.width]
+      if block == 0 {
+        signs = @signs(position, batch, chunk.count - at)
+        chunk.subsets[at..at + sieve.width].copy_from(batch)
       } else {
-        [i16(1); sieve.width]
+        zero_rows.copy_from(chunk.zero_rows[at..at + sieve.width])
       }
 
-      products[block] =
-        block_product(signs, row => @factors(position, batch, block * block_rows + row))
-    }
-
-    for k, modulus in moduli {
-      var sum = sums[k]
-      for vector in 0..vectors_per_batch {
-        var term = products[0][vector]
-        for block in 1..blocks { term = modulus.times(term, products[block][vector]) }
-        lanes.add(edit sum, term)
+      var factors = [[WholeFactor(0); sieve.width]; block_rows]
+      for row in 0..block_rows {
+        for lane in 0..sieve.width {
+          factor = bases[row][lane] + i16((batch[lane] & allowed[row][lane]).count_ones())
+          is_zero = zeros > 0 and factor == 0
+          zero_rows[lane] = if is_zero { Row(block * block_rows + row) } else { zero_rows[lane] }
+          factors[row][lane] = if is_zero { 1 } else { factor }
+        }
       }
 
-      modulus.reduce(edit sum)
-      sums[k] = sum
+      product = block_product(signs, factors)
+      if zeros > 0 { chunk.zero_rows[at..at + sieve.width].copy_from(zero_rows) }
+      edit products = chunk.products[block][at..at + sieve.width]
+      for k in 0..vectors_per_batch {
+        products[k * lanes.width..(k + 1) * lanes.width].copy_from(product[k])
+      }
+
+      at += sieve.width
     }
+  }
+}
+
+// Adds the terms to the sum under each prime.
+simd fn Chunk.add_terms(self, moduli: [Modulus], edit sums: [Lanes]) {
+  for k, modulus in moduli {
+    var sum = sums[k]
+    for at in 0..@count by lanes.width {
+      var term = lanes.load(@products[0], at)
+      for block in 1..max_blocks { term = modulus.times(term, lanes.load(@products[block], at)) }
+      lanes.add(edit sum, term)
+    }
+
+    modulus.reduce(edit sum)
+    sums[k] = sum
   }
 }
 
 // Adds up the terms of some of the steps, under each prime.
-fn Walk.sum_steps(self, first_step: Int, steps: Int, under: [Prime]) -> List<Int> {
+fn Walk.sum_steps(self, first_step: Int, steps: Int, under: [Prime]) -> List<Sums> {
   moduli = under.map(prime => Modulus(prime))
-  var sums = List.filled(under.size, lanes.zeros), nonzero = Subsets()
+  var totals = List.filled(under.size, lanes.zeros), chunk = Chunk {}, nonzero = Subsets()
+  if @asked == 0 {
+    @each_position(first_step, steps, position => {
+      @sieve.sift(position.factors, edit nonzero)
+      for first in 0..nonzero.count by chunk_size {
+        @multiply<0>(position, nonzero, first, edit chunk)
+        chunk.add_terms(moduli, edit totals)
+      }
+    })
+
+    return totals.map(total => Sums { total: lanes.total(total), pairs: [] })
+  }
+
+  var pairs = PairSums(moduli, @asked), one_zero = Subsets()
   @each_position(first_step, steps, position => {
-    @sieve.sift(position.factors, edit nonzero)
-    match @block_count() {
-      2 => @add_terms<2>(position, nonzero, moduli, edit sums)
-      3 => @add_terms<3>(position, nonzero, moduli, edit sums)
-      else => @add_terms<4>(position, nonzero, moduli, edit sums)
+    @sieve.sift_for_pairs(position.factors, edit nonzero, edit one_zero)
+    pairs.move_to(position.subset)
+    for first in 0..nonzero.count by chunk_size {
+      @multiply<0>(position, nonzero, first, edit chunk)
+      chunk.add_terms(moduli, edit totals)
+      pairs.add_nonzero(chunk, position)
+    }
+
+    for first in 0..one_zero.count by chunk_size {
+      @multiply<1>(position, one_zero, first, edit chunk)
+      pairs.add_one_zero(chunk)
     }
   })
 
-  sums.map(sum => lanes.total(sum))
+  by_prime = pairs.finish(@column_order)
+  List.filled_by(under.size, k => Sums { total: lanes.total(totals[k]), pairs: by_prime[k] })
 }
 
-// Returns the remainder of the number of draws under each prime.
-pub fn draws_modulo(rows: [Columns], under: [Prime]) -> List<Int> {
-  walk = Walk(rows)
-  parts = if walk.step_count() <= 256 { 1 } else { 64 }
+// Starting threads takes as long as a short walk. A longer one is cut into more parts than there
+// are cores, since steps differ a lot in how many terms they have.
+fn Walk.part_count(self) -> Int {
+  if @step_count() * (@asked + 4) <= 1024 { return 1 }
+  if @step_count() <= 1024 { 16 } else { 64 }
+}
+
+// Returns the sums under each prime, with the pairs of the first `asked` rows.
+pub fn add_up(rows: [Columns], asked: Size, under: [Prime]) -> List<Sums> {
+  walk = Walk(rows, asked)
+  parts = walk.part_count()
   steps = walk.step_count() / parts
-  sums = parallel.filled_by(parts, part => walk.sum_steps(part * steps, steps, under))
-  List.filled_by(under.size, k => sums.sum(part => part[k]).floor_mod(under[k]))
+  sums.of_parts(parts, under.size, asked, part => walk.sum_steps(part * steps, steps, under))
 }
