@@ -1,25 +1,28 @@
 // One group's exact counts, put together from their remainders under several primes.
-import ./matrix { Count, Matrix }
+import ./matrix { Columns, Count, Matrix }
 import ./primes { Prime }
 import ./walk
 
-// `pairs[person][task]` is the number of draws that pair them.
+// `pairs[k][task]` is the number of draws that give the task to the kth person who was asked about.
 pub data Counts { total: Count, pairs: List<List<Count>> }
 
-// Counts the valid draws, and the pairs of the first `asked` people.
-pub fn count(matrix: Matrix, asked: Size) -> Counts {
-  require asked <= matrix.size()
-  tested claim result.pairs.size == asked
+// Counts the valid draws, and all the pairs of the people who are asked about.
+pub fn count(matrix: Matrix, asked: [Size]) -> Counts {
+  require every person in asked {
+    person < matrix.size() and asked.count(other => other == person) == 1
+  }
+
+  tested claim result.pairs.size == asked.size
   tested claim every counts in result.pairs {
     counts.size == matrix.size() and counts.sum() == result.total
   }
 
   under = primes.enough_for(matrix.bound())
-  sums = walk.add_up(matrix.bit_rows(), asked, under)
+  sums = walk.add_up(asked_first(matrix.bit_rows(), asked), asked.size, under)
   total = rebuild(matrix, List.filled_by(under.size, k => sums[k].total.floor_mod(under[k])))
-  pairs: List<List<Count>> = List.filled_by(asked, person => List.filled_by(matrix.size(), task => {
-    if not matrix.rows[person][task] { return 0 }
-    Count(primes.recombine(sums.map(under_prime => under_prime.pairs[person][task])))
+  pairs: List<List<Count>> = List.filled_by(asked.size, k => List.filled_by(matrix.size(), task => {
+    if not matrix.rows[asked[k]][task] { return 0 }
+    Count(primes.recombine(sums.map(under_prime => under_prime.pairs[k][task])))
   }))
 
   if not adds_up(pairs, total) {
@@ -27,6 +30,15 @@ pub fn count(matrix: Matrix, asked: Size) -> Counts {
   }
 
   Counts { total, pairs }
+}
+
+fn asked_first(rows: [Columns], asked: [Size]) -> List<Columns> {
+  var ordered = asked.map(person => rows[person])
+  for person, row in rows {
+    if not asked.has(person) { ordered.push(row) }
+  }
+
+  ordered
 }
 
 // Returns the count, given its remainder under as many primes as it could need.
@@ -39,9 +51,12 @@ fn rebuild(matrix: Matrix, remainders: [Int]) -> Count {
   primes.recombine(remainders)
 }
 
-// In each draw a person has one task, and a task has one person. The total comes from a sum of its
-// own, so this would catch a slip in either.
+// In each draw a person has one task, and a task has one person, though that takes everyone's
+// counts to see. The total comes from a sum of its own, so this would catch a slip in either.
 fn adds_up(pairs: [List<Count>], total: Count) -> Bool {
+  if not pairs.all(counts => counts.sum() == total) { return false }
+  if pairs.any(counts => counts.size > pairs.size) { return true }
+
   task_totals = List.filled_by(pairs.size, task => pairs.map(counts => counts[task]).sum())
-  pairs.all(counts => counts.sum() == total) and task_totals.all(sum => sum == total)
+  task_totals.all(sum => sum == total)
 }

@@ -1,19 +1,21 @@
 import ./plain { Sample, rows_where }
 
-test "the total and each pair's count are the plain ones" (sample: Sample) {
-  rows = sample.rows()
-  counted = count(Matrix { rows }, rows.size)
-  expect counted.total == plain.count_draws(rows)
+fn everyone(size: Size) -> List<Size> { List.filled_by(size, person => Size(person)) }
 
-  for person, counts in counted.pairs {
-    for task, draws in counts { expect draws == plain.count_pair_draws(rows, person, task) }
-  }
+test "the total and each asked person's counts are the plain ones" (sample: Sample, left_out: u8) {
+  rows = sample.rows()
+  asked = everyone(rows.size).reversed().filter(person => not matrix.has(left_out, person))
+  counted = count(Matrix { rows }, asked)
+  expect counted.total == plain.count_draws(rows)
+  expect counted.pairs == asked.map(person => {
+    List.filled_by(rows.size, task => Count(plain.count_pair_draws(rows, person, task)))
+  })
 }
 
 test "counts that need two primes are rebuilt" {
   // The derangements of 17, of which each pair is in one 16th.
   matrix = Matrix { rows: rows_where(17, (person, task) => person != task) }
-  counted = count(matrix, 17)
+  counted = count(matrix, everyone(17))
   expect counted.total == 130_850_092_279_664
 
   for person, counts in counted.pairs {
@@ -33,4 +35,5 @@ test "the check rejects counts that are off for a person, or for a task" {
   expect adds_up([[1, 2], [2, 1]], 3)
   expect not adds_up([[1, 1], [2, 2]], 3)
   expect not adds_up([[1, 2], [1, 2]], 3)
+  expect adds_up([[1, 2]], 3) and not adds_up([[2, 2]], 3)
 }

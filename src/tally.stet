@@ -26,11 +26,8 @@ pub fn count(choices: Choices, pairs: [Pair]) -> Tally {
 
   inside_groups = pairs_by_group(all_groups, choices, pairs)
   group_counts = List.filled_by(all_groups.size, number => {
-    group = all_groups[number]
-    permanent.count(
-      group.matrix(choices),
-      if inside_groups.has(number) { group.people.size } else { 0 },
-    )
+    asked = inside_groups.get(number)?.rows else []
+    permanent.count(all_groups[number].matrix(choices), asked)
   })
 
   var total = Nat.from_u64(1)
@@ -40,33 +37,37 @@ pub fn count(choices: Choices, pairs: [Pair]) -> Tally {
   for number, inside in inside_groups {
     counts = group_counts[number]
     elsewhere = total.div_rem(to_nat(counts.total)) else panic("each group has a draw")
-    for pair in inside {
-      pair_counts[pair.index] = elsewhere.quotient.mul(to_nat(counts.pairs[pair.row][pair.column]))
+    for pair in inside.pairs {
+      pair_counts[pair.index] =
+        elsewhere.quotient.mul(to_nat(counts.pairs[pair.asked][pair.column]))
     }
   }
 
   Tally { total, group_sizes: all_groups.map(group => group.people.size), pair_counts }
 }
 
-// Where a pair is in the list of those that were asked about, and in its group's matrix.
-type PlacedPair { index: Size, row: Size, column: Size }
+// What's asked of one group: some rows of its matrix, and the pairs that are wanted from them.
+type Questions { rows: List<Size> = [], pairs: List<PlacedPair> = [] }
+
+// Where a pair is among all that were asked about, where its row is among the group's asked rows,
+// and its column.
+type PlacedPair { index: Size, asked: Size, column: Size }
 
 // Returns the pairs that are inside each group, for just the groups that have any.
-fn pairs_by_group(
-  all_groups: [Group],
-  choices: Choices,
-  pairs: [Pair],
-) -> Map<Size, List<PlacedPair>> {
+fn pairs_by_group(all_groups: [Group], choices: Choices, pairs: [Pair]) -> Map<Size, Questions> {
   var places = List.filled(choices.tasks_of.size, (0, 0))
   for number, group in all_groups {
     for row, person in group.people { places[person] = (number, row) }
   }
 
-  var found = Map<Size, List<PlacedPair>>()
+  var found = Map<Size, Questions>()
   for index, pair in pairs {
     (number, row) = places[pair.person]
     if all_groups[number].tasks.find(pair.task) is some(column) {
-      found.get_or_insert(number, []).push(PlacedPair { index, row, column })
+      edit inside = found.get_or_insert(number, Questions {})
+      asked = inside.rows.find(row) else inside.rows.size
+      if asked == inside.rows.size { inside.rows.push(row) }
+      inside.pairs.push(PlacedPair { index, asked, column })
     }
   }
 
