@@ -43,6 +43,9 @@ pub fn to_int(value: F64) -> Int { value.to_int() else panic("a lane holds an in
 // Adds up the lanes.
 pub fn total(values: Lanes) -> Int { values.sum(value => to_int(value)) }
 
+// Floats near this one are 1 apart, so adding it and taking it away rounds to an integer.
+const rounder = F64(3 << 51)
+
 // Returns the multiple of 2^bits that's nearest to the product, and what's left. Both are exact for
 // a product below 2^(bits + 51).
 pub inline fn split_product<bits>(a: F64, b: F64) -> (F64, F64) {
@@ -51,31 +54,25 @@ pub inline fn split_product<bits>(a: F64, b: F64) -> (F64, F64) {
   (high, a.mul_add(b, -high))
 }
 
-// Reduces numbers by subtracting the nearest multiple of a prime, so a remainder may be negative.
-// Its size is at most half the prime, plus 2^-52 of the number that was reduced.
-pub type Modulus { prime: F64, reciprocal: F64 }
+// Reduces numbers under a prime, to remainders that may be negative. Each 2^42 in a number is worth
+// only what the prime falls short of that, so a remainder's size is at most 2^41 + 17, plus 33 for
+// each 2^42.
+pub type Modulus { shortfall: F64 }  // As a share of 2^42.
 
 pub fn Modulus.new(prime: Prime) -> Modulus {
-  Modulus { prime: F64(prime), reciprocal: 1.0 / F64(prime) }
+  Modulus { shortfall: 1.0 - F64(prime) / F64(1 << primes.bits) }
 }
 
-// Floats near this one are 1 apart, so adding it and taking it away rounds to an integer.
-const rounder = F64(3 << 51)
-
-pub inline fn Modulus.remainder(self, value: F64) -> F64 {
-  quotient = value.mul_add(@reciprocal, rounder) - rounder
-  quotient.mul_add(-@prime, value)
+// Returns the reduced product, which is exact for a product up to 2^89.
+pub inline fn Modulus.product(self, a: F64, b: F64) -> F64 {
+  (high, low) = split_product<primes.bits>(a, b)
+  high.mul_add(@shortfall, low)
 }
+
+pub inline fn Modulus.remainder(self, value: F64) -> F64 { @product(value, 1.0) }
 
 pub inline fn Modulus.reduce(self, edit values: Lanes) {
   for lane in 0..width { values[lane] = @remainder(values[lane]) }
-}
-
-// Returns the reduced product, which is exact for factors up to 2^40.
-pub inline fn Modulus.product(self, a: F64, b: F64) -> F64 {
-  rounded = a * b
-  rounding_error = a.mul_add(b, -rounded)  // A fused multiply-add finds this exactly.
-  @remainder(rounded) + rounding_error
 }
 
 pub inline fn Modulus.times(self, a: Lanes, b: Lanes) -> Lanes {

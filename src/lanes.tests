@@ -1,4 +1,4 @@
-type Factor = Int where -(1 << 40) <= it <= 1 << 40
+type Factor = Int where -(1 << 44) <= it <= 1 << 44
 type Exact = Int where -(1 << 53) <= it <= 1 << 53
 
 // Checks that every lane is a small number with the right remainder.
@@ -6,7 +6,7 @@ fn expect_reduced(found: Lanes, exact: i128, prime: Prime) {
   for value in found {
     whole = value.to_int() else panic("not a number")
     expect F64(whole) == value and (exact - whole) % prime == 0
-    expect whole.abs() <= prime / 2 + 1 + (exact.abs() >> 52)
+    expect whole.abs() <= (1 << 41) + 17 + ((33 * exact.abs()) >> 42)
   }
 }
 
@@ -20,7 +20,7 @@ test "a product is exact under each prime" (a: Factor, b: Factor) {
 
 test "a product is exact for the largest factors, and where rounding is closest" {
   prime = each(primes.all)
-  edges = [1, prime / 2, prime / 2 + 1, prime - 1, prime, (1 << 40) - 1, 1 << 40]
+  edges = [1, prime / 2, prime / 2 + 1, prime - 1, prime, 1 << 41, (1 << 44) - 1, 1 << 44]
   for a in edges {
     for b in edges {
       check_product(a, b, prime)

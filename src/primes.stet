@@ -1,14 +1,15 @@
 // The primes that counting is done under, and the way back from remainders to the whole number.
 import ./matrix { Count }
 
-// 40 bits leaves room in a float's 53 to add up hundreds of terms between reductions, and two such
-// primes still cover the 24! draws of two dozen people.
-pub type Prime = Int where 1 << 39 < it < 1 << 40
+// Each prime is just below 2^42, which makes it quick to reduce by. That leaves room in a float's
+// 53 bits to add up a thousand remainders, and two such primes cover the 25! draws of 25 people.
+pub const bits = 42
+pub type Prime = Int where (1 << bits) - 33 <= it < 1 << bits
 
-pub const all: [Prime; 3] = [1_099_511_627_689, 1_099_511_627_609, 1_099_511_627_581]
+pub const all: [Prime; 3] = [4_398_046_511_093, 4_398_046_511_087, 4_398_046_511_071]
 
 // For each prime, the inverse under it of the product of the primes before it.
-const inverses = [1, 975_816_569_503, 405_408_553_159]
+const inverses = [1, 733_007_751_848, 1_611_784_090_705]
 
 pub spec fn product(factors: [Prime]) -> Int {
   last = factors.last() else return 1

@@ -12,8 +12,8 @@ test "a prime is added just as the bound reaches the product" {
   expect enough_for(two).size == 3 and enough_for(matrix.max_count).size == 3
 }
 
-test "two primes cover two dozen people" {
-  expect enough_for(620_448_401_733_239_439_360_000).size == 2  // This is 24!.
+test "two primes cover 25 people" {
+  expect enough_for(15_511_210_043_330_985_984_000_000).size == 2  // This is 25!.
 }
 
 test "a count comes back from its remainders" (count: Count) {

@@ -13,7 +13,7 @@ import ./primes { Prime }
 import ./sums { Sums }
 import ./sieve { Factor, Factors, Gains, Sieve, Subsets }
 
-// A factor is at most 32, so the product of a block of eight is at most 2^40, and is exact.
+// A factor is below 32, so the product of a block of eight is below 2^40, and is exact.
 const block_rows = 8
 
 const max_blocks = max_size / block_rows
@@ -209,7 +209,8 @@ simd fn Walk.multiply<zeros>(
   }
 }
 
-// Adds the terms to the sum under each prime.
+// Adds the terms to the sum under each prime. Three products leave a term below 2^48.5, so a lane
+// has room for 22 of them between reductions.
 simd fn Chunk.add_terms(self, moduli: [Modulus], edit sums: [Lanes]) {
   for k, modulus in moduli {
     var sum = sums[k]
@@ -217,6 +218,7 @@ simd fn Chunk.add_terms(self, moduli: [Modulus], edit sums: [Lanes]) {
       var term = lanes.load(@products[0], at)
       for block in 1..max_blocks { term = modulus.times(term, lanes.load(@products[block], at)) }
       lanes.add(edit sum, term)
+      if at == chunk_size / 2 { modulus.reduce(edit sum) }
     }
 
     modulus.reduce(edit sum)
