@@ -89,11 +89,7 @@ pub simd fn Bins.move_to(edit self, walked: Columns) {
     for k in 0..width { latest[k] = all[k] - settled[k] }
     @settled[row..row + width].copy_from(all)
 
-    var left = @walked
-    while left != 0 {
-      add_at(edit @by_column, left.trailing_zeros() * @stride + row, latest)
-      left &= left - 1
-    }
+    matrix.each_column(@walked, column => add_at(edit @by_column, column * @stride + row, latest))
   }
 
   @walked = walked

@@ -20,6 +20,16 @@ pub type Columns = u32
 
 pub fn has(columns: Columns, column: Int) -> Bool { (columns >> column) & 1 == 1 }
 
+pub fn first_columns(count: Size) -> Columns { u32((1 << count) - 1) }
+
+pub inline fn each_column(columns: Columns, visit: fn(Size)) {
+  var left = columns
+  while left != 0 {
+    visit(left.trailing_zeros())
+    left &= left - 1
+  }
+}
+
 // Returns the columns that each row allows.
 pub fn Matrix.bit_rows(self) -> List<Columns> {
   @rows.map(row => {

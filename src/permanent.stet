@@ -1,7 +1,7 @@
 // One group's exact counts, put together from their remainders under several primes.
 import ./matrix { Columns, Count, Matrix }
 import ./primes { Prime }
-import ./walk
+import ./ryser
 
 // `pairs[k][task]` is the number of draws that give the task to the kth person who was asked about.
 pub data Counts { total: Count, pairs: List<List<Count>> }
@@ -18,7 +18,7 @@ pub fn count(matrix: Matrix, asked: [Size]) -> Counts {
   }
 
   under = primes.enough_for(matrix.bound())
-  sums = walk.add_up(asked_first(matrix.bit_rows(), asked), asked.size, under)
+  sums = ryser.add_up(asked_first(matrix.bit_rows(), asked), asked.size, under)
   total = rebuild(matrix, List.filled_by(under.size, k => sums[k].total.floor_mod(under[k])))
   pairs: List<List<Count>> = List.filled_by(asked.size, k => List.filled_by(matrix.size(), task => {
     if not matrix.rows[asked[k]][task] { return 0 }

@@ -63,3 +63,13 @@ pub fn expect_remainders(rows: [List<Bool>], asked: Size, under: [Prime], found:
     }
   }
 }
+
+// Households of one to five, who may draw anyone but their own and last year's recipient.
+pub fn households(size: Size, seed: Int) -> List<List<Bool>> {
+  var rng = random.new(seed)
+  var homes = List<Int>()
+  var last_year = List.filled_by(size, person => person)
+  for home in 0..size { homes.grow_by(rng.below(5) + 1, home) }
+  rng.shuffle(edit last_year)
+  rows_where(size, (person, task) => homes[person] != homes[task] and task != last_year[person])
+}

@@ -1,0 +1,25 @@
+// Ryser's alternating sum for the permanent, under several primes.
+//
+// The sum has a term for each subset of the columns: the product of a factor for each row, which
+// grows with the number of its columns in the subset. Working out all 2^n terms would be slow, and
+// there are two ways to do less:
+// - If rows allow nearly all the columns, or very few, most subsets can be merged (merge.stet).
+// - Otherwise nearly all the terms can be made zero, and skipped (walk.stet).
+import ./matrix { Columns }
+import ./merge
+import ./primes { Prime }
+import ./sums { Sums }
+import ./walk
+
+// Returns the sums under each prime, with the pairs of the first `asked` rows.
+pub fn add_up(rows: [Columns], asked: Size, under: [Prime]) -> List<Sums> {
+  if asked == 0 and merge.plan(rows, merging_limit(rows.size)) is some(plan) {
+    return plan.add_up(under)
+  }
+
+  walk.add_up(rows, asked, under)
+}
+
+// The number of updates that take about as long as a walk. They also take memory, as a walk
+// doesn't.
+fn merging_limit(size: Size) -> Int { min(20_000 + (1 << size) / 16, 1 << 24) }
