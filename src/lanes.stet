@@ -71,6 +71,12 @@ pub inline fn Modulus.product(self, a: F64, b: F64) -> F64 {
 
 pub inline fn Modulus.remainder(self, value: F64) -> F64 { @product(value, 1.0) }
 
+// Reduces a multiple of 2^42, up to 2^95, to below 2^47.
+pub inline fn Modulus.long_remainder(self, value: F64) -> F64 {
+  unit = F64(1 << primes.bits)
+  @remainder(value * (1.0 / unit)) * (@shortfall * unit)
+}
+
 pub inline fn Modulus.reduce(self, edit values: Lanes) {
   for lane in 0..width { values[lane] = @remainder(values[lane]) }
 }

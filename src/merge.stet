@@ -7,7 +7,10 @@
 // Once the subsets' final size is fixed, a row's factor is known as soon as its few exceptions have
 // been taken. So each step multiplies a state's partial terms by the factors that it finishes, and
 // adds them to the next state's. That's one small update, however many subsets the state has.
-import ./lanes { Modulus }
+part merge_pairs
+
+import hint
+import ./lanes { Lanes, Modulus }
 import ./matrix { Columns }
 import ./merge_order { Exceptions }
 import ./merge_steps { Choice, Layer, Step }
@@ -83,54 +86,104 @@ inline fn Plan.find_factors<width>(
   }
 }
 
-// The updates that one choice makes to the states of one size.
+// Sums over so many updates stay exact.
+const max_run = 1024
+
+// The updates that one choice makes to some states of one size.
 type Run {
   kinds: [u16],
   next_ranks: [u16],
-  before: Size,  // Where those states' values start.
-  after: Size,   // Where the values start that `next_ranks` counts from.
+  is_crowded: Bool,
+  // Where the values start that are read, and those that are added to. One side is the run's
+  // states, and the other is what `next_ranks` counts from.
+  from: Size,
+  to: Size,
 }
 
-inline fn each_run(step: Step, choice: Choice, final_size: Int, visit: fn(Run)) {
+inline fn each_run<direction>(step: Step, choice: Choice, final_size: Int, visit: fn(Run)) {
   added = choice.added.count_ones()
   first_before = live_states(step.from, final_size).0
   first_after = live_states(step.to, final_size).0
   largest = final_size - added
   for size in max(largest - step.to.columns_left, 0)..=min(largest, step.from.columns_taken) {
-    (start, end) = (step.from.starts[size], step.from.starts[size + 1])
-    visit(Run {
-      kinds: step.kinds[start..end],
-      next_ranks: choice.next_ranks[start..end],
-      before: start - first_before,
-      after: step.to.starts[size + added] - first_after,
-    })
+    size_end = Int(step.from.starts[size + 1])
+    for start in Int(step.from.starts[size])..size_end by max_run {
+      end = min(start + max_run, size_end)
+      before = start - first_before
+      after = step.to.starts[size + added] - first_after
+      visit(Run {
+        kinds: step.kinds[start..end],
+        next_ranks: choice.next_ranks[start..end],
+        is_crowded: step.is_crowded,
+        from: if direction == forward { before } else { after },
+        to: if direction == forward { after } else { before },
+      })
+    }
   }
 }
 
-simd fn Plan.step_forward<width>(
+// Going forward, a state's value is the sum of its terms so far. Going backward, it's the sum of
+// the ways that they can end.
+const forward = 0
+const backward = 1
+
+// Makes a run's updates. `from` and `to` start at the run's values. Each product is passed on with
+// the place that it was added to.
+inline fn update<width, direction>(
+  run: Run,
+  moduli: [Modulus; width],
+  factors: [[F64; width]],
+  from: [[F64; width]],
+  edit to: [[F64; width]],
+  note: fn(Int, [F64; width]),
+) {
+  require run.kinds.size == run.next_ranks.size
+  require run.kinds.size <= if direction == forward { from.size } else { to.size }
+
+  for k, kind in run.kinds {
+    source = if direction == forward { k } else { Int(run.next_ranks[k]) }
+    target = if direction == forward { Int(run.next_ranks[k]) } else { k }
+    var product = copy factors[kind], value = copy from[source], sum = copy to[target]
+    for lane in 0..width {
+      product[lane] = moduli[lane].product(product[lane], value[lane])
+      sum[lane] += product[lane]
+    }
+
+    if direction == forward and run.is_crowded {
+      for lane in 0..width { sum[lane] = moduli[lane].remainder(sum[lane]) }
+    }
+
+    to[target] = sum
+    note(target, product)
+  }
+}
+
+// Each of the hot loops is kept in a function of its own, where it has all the registers.
+simd fn Sweep.update<width, direction>(
+  self,
+  run: Run,
+  factors: [[F64; width]],
+  from: [[F64; width]],
+  edit to: [[F64; width]],
+) {
+  hint.no_inline()
+  update<width, direction>(run, @moduli, factors, from[run.from..], edit to[run.to..], (_, _) => {})
+}
+
+// Works out the values on one side of a step from those on the other.
+simd fn Plan.cross<width, direction>(
   self,
   step: Step,
   sweep: Sweep<width>,
-  before: [[F64; width]],
-  edit after: [[F64; width]],
+  from: [[F64; width]],
+  edit to: [[F64; width]],
   edit factors: List<[F64; width]>,
 ) {
-  after.fill([0.0; width])
+  to.fill([0.0; width])
   for choice in step.choices {
     @find_factors(step, choice, sweep, edit factors)
-    each_run(step, choice, sweep.size, run => {
-      from = before[run.before..run.before + run.kinds.size]
-      edit to = after[run.after..]
-      for k, kind in run.kinds {
-        edit sum = to[run.next_ranks[k]]
-        for lane in 0..width {
-          sum[lane] += sweep.moduli[lane].product(factors[kind][lane], from[k][lane])
-        }
-
-        if step.is_crowded {
-          for lane in 0..width { sum[lane] = sweep.moduli[lane].remainder(sum[lane]) }
-        }
-      }
+    each_run<direction>(step, choice, sweep.size, run => {
+      sweep.update<direction>(run, factors, from, edit to)
     })
   }
 }
@@ -151,7 +204,7 @@ fn Plan.totals<width>(self, under: [Prime], sizes: [Int]) -> List<Sums> {
 
     now[0] = first
     for step in @steps {
-      @step_forward(step, sweep, now, edit next[..live_count(step.to, size)], edit factors)
+      @cross<width, forward>(step, sweep, now, edit next[..live_count(step.to, size)], edit factors)
       swap(edit now, edit next)
     }
 
@@ -181,11 +234,20 @@ fn Plan.sizes_of_part(self, part: Int, parts: Int) -> List<Int> {
   sizes
 }
 
-// Returns the total's sum under each prime.
-pub fn Plan.add_up(self, under: [Prime]) -> List<Sums> {
-  parts = if @work < 600_000 { 1 } else { 4 }  // Starting threads takes as long as a small sum.
-  sums.of_parts(parts, under.size, 0, part => {
+// Returns the sums under each prime, with the pairs of the first `asked` rows.
+pub fn Plan.add_up(self, asked: Size, under: [Prime]) -> List<Sums> {
+  // Starting threads takes as long as a small sum.
+  sweeps = if asked == 0 { 1 } else { (asked / 8 + 2) * under.size }
+  parts = if @work * sweeps < 900_000 { 1 } else { 4 }
+  sums.of_parts(parts, under.size, asked, part => {
     sizes = @sizes_of_part(part, parts)
-    if under.size <= 2 { @totals<2>(under, sizes) } else { @totals<4>(under, sizes) }
+    match (asked, under.size) {
+      (0, 0..=2) => @totals<2>(under, sizes)
+      (0, _) => @totals<4>(under, sizes)
+      (_, 0) => []
+      (_, 1) => @pair_sums<1>(asked, under, sizes)
+      (_, 2) => @pair_sums<2>(asked, under, sizes)
+      else => @pair_sums<2>(asked, under[..2], sizes) + @pair_sums<1>(asked, under[2..], sizes)
+    }
   })
 }

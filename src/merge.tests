@@ -7,15 +7,24 @@ fn plan_for(rows: List<List<Bool>>) -> Plan {
   plan(Matrix { rows }.bit_rows(), 1 << 24) else panic("the list merges")
 }
 
-test "merging gives the plain counts" (sample: Sample) {
+test "merging gives the plain counts" (sample: Sample, wanted: u8) {
+  asked = wanted % (sample.size + 1)
   under = primes.all[..sample.seed % 4]
-  plain.expect_remainders(sample.rows(), 0, under, plan_for(sample.rows()).add_up(under))
+  plain.expect_remainders(sample.rows(), asked, under, plan_for(sample.rows()).add_up(asked, under))
 }
 
 fn expect_same_as_walk(found: Plan) {
-  walked = walk.add_up(found.rows, 0, primes.all)
-  for k, merged in found.add_up(primes.all) {
-    expect (merged.total - walked[k].total) % primes.all[k] == 0
+  walked = walk.add_up(found.rows, found.rows.size, primes.all)
+  totals = found.add_up(0, primes.all)
+  for k, merged in found.add_up(found.rows.size, primes.all) {
+    prime = primes.all[k]
+    expect (totals[k].total - walked[k].total) % prime == 0
+    expect (merged.total - walked[k].total) % prime == 0
+    for row, allowed in found.rows {
+      matrix.each_column(allowed, column => {
+        expect (merged.pairs[row][column] - walked[k].pairs[row][column]) % prime == 0
+      })
+    }
   }
 }
 
@@ -43,8 +52,11 @@ test "they agree where a step merges thousands of states into one" {
 }
 
 test "the largest group's 32! draws take the largest factors" {
-  for k, found in plan_for(rows_where(32, (_, _) => true)).add_up(primes.all) {
+  for k, found in plan_for(rows_where(32, (_, _) => true)).add_up(32, primes.all) {
     expect (found.total - matrix.max_count) % primes.all[k] == 0
+    expect found.pairs.all(
+      row => row.all(sum => (sum - matrix.max_count / 32) % primes.all[k] == 0)
+    )
   }
 }
 

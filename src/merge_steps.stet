@@ -7,6 +7,7 @@ import ./matrix { Columns, max_size }
 import ./merge_order { Exceptions, Rows }
 
 const max_step_columns = 4
+pub const max_choices = 1 << max_step_columns
 
 // So many factors multiply to at most 2^25.
 pub const max_closing_rows = 5

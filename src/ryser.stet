@@ -13,11 +13,8 @@ import ./walk
 
 // Returns the sums under each prime, with the pairs of the first `asked` rows.
 pub fn add_up(rows: [Columns], asked: Size, under: [Prime]) -> List<Sums> {
-  if asked == 0 and merge.plan(rows, merging_limit(rows.size)) is some(plan) {
-    return plan.add_up(under)
-  }
-
-  walk.add_up(rows, asked, under)
+  plan = merge.plan(rows, merging_limit(rows.size)) else return walk.add_up(rows, asked, under)
+  plan.add_up(asked, under)
 }
 
 // The number of updates that take about as long as a walk. They also take memory, as a walk
