@@ -1,5 +1,5 @@
 // How likely a pair is, if every valid draw is as likely as any other.
-import big { Nat }
+import ./matrix { Count }
 
 // A probability in hundredths of a percent, which is neither 0% nor 100%.
 pub type BasisPoints = Int where 0 < it < 10_000
@@ -8,49 +8,60 @@ pub type BasisPoints = Int where 0 < it < 10_000
 pub type Chance = impossible | remote | about(BasisPoints) | nearly_certain | forced
 
 // Returns the chance of a pair that's in `count` of the `total` draws.
-pub fn chance(count: Nat, total: Nat) -> Chance {
-  require count.compare(total) <= 0
-  claim (result is :impossible) == (count.value() == 0)
-  claim (result is :forced) == (0 < count.value() and count.value() == total.value())
+pub fn chance(count: Count, total: Count) -> Chance {
+  require count <= total
+  tested claim (result is :impossible) == (count == 0)
+  tested claim (result is :forced) == (0 < count and count == total)
 
   // A figure is within half a basis point of the truth, and so are 0% and 100% for the two ends.
-  claim if result is :about(points) {
-    -total.value() <= 2 * (10_000 * count.value() - points * total.value()) < total.value()
+  tested claim if result is :about(points) {
+    -total <= 2 * (10_000 * count - points * total) < total
   }
 
-  claim if result is :remote { 20_000 * count.value() < total.value() }
-  claim if result is :nearly_certain { 20_000 * count.value() >= 19_999 * total.value() }
+  tested claim if result is :remote { 20_000 * count < total }
+  tested claim if result is :nearly_certain { 20_000 * count >= 19_999 * total }
 
-  if count.is_zero() { return :impossible }
-  if count.compare(total) == 0 { return :forced }
+  if count == 0 { return :impossible }
+  if count == total { return :forced }
 
-  // Adding half of the divisor rounds to the nearest.
-  rounded = count.mul(Nat.from_u64(20_000)).add(total).div_rem(total.add(total))
-    else panic("the total is above the count")
-  points = rounded.quotient.to_u64() else panic("the count is below the total")
+  // This is a long division of 20,000 times the count, which may not fit in an i128.
+  half_percents = 200 * count / total
+  half_points = 100 * half_percents + 100 * (200 * count - half_percents * total) / total
+  points = (Int(half_points) + 1) / 2
   match points {
     0 => :remote
-    1..=9_999 => :about(Int(points))
+    1..=9_999 => :about(points)
     else => :nearly_certain
   }
 }
 
-pub data Fraction { numerator: Nat, denominator: Nat }
+pub data Fraction { numerator: Count, denominator: Count }
 
 // Returns `count / total` in its lowest terms.
-pub fn fraction(count: Nat, total: Nat) -> Fraction {
-  require not total.is_zero()
-  claim result.denominator.value() > 0
-  claim result.numerator.value() * total.value() == count.value() * result.denominator.value()
+pub fn fraction(count: Count, total: Count) -> Fraction {
+  require total > 0
+  tested claim result.denominator > 0
+  tested claim result.numerator * total == count * result.denominator
 
-  common = count.gcd(total)
+  common = gcd(count, total)
   Fraction { numerator: divide_exactly(count, common), denominator: divide_exactly(total, common) }
 }
 
-fn divide_exactly(number: Nat, divisor: Nat) -> Nat {
-  claim divisor.value() > 0 and result.value() * divisor.value() == number.value()
+fn divide_exactly(number: Count, divisor: Count) -> Count {
+  tested claim divisor > 0 and result * divisor == number
 
-  division = number.div_rem(divisor) else panic("a common divisor isn't zero")
-  if not division.remainder.is_zero() { panic("a common divisor leaves no remainder") }
-  division.quotient
+  quotient = number / divisor
+  if quotient * divisor != number { panic("a common divisor leaves no remainder") }
+  quotient
+}
+
+// Euclid's method, which moves to single words as soon as the numbers fit.
+fn gcd(first: Count, second: Count) -> Count {
+  var larger = max(first, second), smaller = min(first, second)
+  while smaller > 0 {
+    if u64.of(larger) is some(word) { return word.gcd(u64(smaller)) }
+    (larger, smaller) = (smaller, larger % smaller)
+  }
+
+  larger
 }

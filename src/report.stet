@@ -1,48 +1,141 @@
 // The words that the organizer reads.
 import big { Nat }
 import unicode
-import ./matrix
+import ./matrix { Count }
 import ./odds { Chance }
 import ./requests { UnknownName }
 import ./roster { ListError, Names, Roster }
-import ./tally { GroupTooLarge, Pair, Tally }
+import ./tally { GroupTooLarge, Pair, Share, Tally }
 
 pub fn summary(roster: Roster, tally: Tally) -> Text {
   people = roster.people.spellings.size.with_noun("person", "people")
   tasks = roster.tasks.spellings.size.with_noun("task", "tasks")
-  "{people}, {tasks}{describe_groups(tally.group_sizes)}\nValid draws: {with_commas(tally.total)}\n"
+  "{people}, {tasks}{describe_groups(tally.groups.size)}\nValid draws: {with_commas(tally.total)}\n"
 }
 
-fn describe_groups(sizes: [Size]) -> Text {
-  if sizes.size < 2 { return "" }
-  ", {sizes.size.with_commas()} independent groups"
+fn describe_groups(count: Size) -> Text {
+  if count < 2 { return "" }
+  ", {count.with_commas()} independent groups"
 }
 
 // Returns a table with a row for each of the pairs that the tally counted.
 pub fn pair_table(roster: Roster, pairs: [Pair], tally: Tally) -> Text {
-  require pairs.size == tally.pair_counts.size
+  require pairs.size == tally.shares.size
 
-  var rows: List<List<Text>> = [["Person", "Task", "Draws", "Odds", "Chance"]]
+  people = padded_names("Person", roster.people, pairs.map(pair => pair.person))
+  tasks = padded_names("Task", roster.tasks, pairs.map(pair => pair.task))
+  var figures = Figures {}
+  for heading in ["Draws", "Odds", "Chance"] { figures.add((edit text) => text.add(heading)) }
+  for share in tally.shares { figures.add_row(tally, share) }
+
+  var output = people.heading + tasks.heading
+  output.reserve((output.size + figures.widths.sum() + 5) * (pairs.size + 1))
+  figures.write_row(0, edit output)
   for index, pair in pairs {
-    count = tally.pair_counts[index]
-    rows.push([
-      roster.people.spellings[pair.person],
-      roster.tasks.spellings[pair.task],
-      with_commas(count),
-      describe_odds(count, tally.total),
-      // allow(slow-guard): comparing two counts is quicker than printing one.
-      describe_chance(odds.chance(count, tally.total)),
-    ])
+    output.add(people.cells[pair.person])
+    output.add(tasks.cells[pair.task])
+    figures.write_row(index + 1, edit output)
   }
 
-  unicode.format_table(rows, [:left, :left, :right, :right, :right])
+  output
 }
 
-fn describe_odds(count: Nat, total: Nat) -> Text {
-  if total.is_zero() { return "-" }  // With no draw to pick, there are no odds.
+// A column of names, each safe to print, and padded as far as the next column.
+type NameColumn { heading: Text, cells: List<Text> }
 
+// Measuring a name is slow, so each one that's shown is laid out once, in a table of its own.
+fn padded_names(heading: Str, names: Names, shown: [Size]) -> NameColumn {
+  var rows: List<List<Text>> = List.filled(names.spellings.size, ["", "|"])
+  for number in shown {
+    if rows[number][0].is_empty() { rows[number][0] = names.spellings[number] }
+  }
+
+  rows.push([heading, "|"])
+  var cells: List<Text> = unicode.format_table(rows, []).lines().map(line => line.trim_suffix("|"))
+  NameColumn { heading: cells.remove(names.spellings.size), cells }
+}
+
+const figure_columns = 3
+
+// The cells of the other columns, one after another. They're ASCII, so a cell's width is its size.
+type Figures {
+  text: Text = "",
+  starts: List<Size> = [0],
+  widths: [Size; figure_columns] = [0; figure_columns],
+}
+
+inline fn Figures.add(edit self, write_cell: fn(edit Text)) {
+  start = @text.size
+  column = (@starts.size - 1) % figure_columns
+  write_cell(edit @text)
+  @widths[column] = max(@widths[column], @text.size - start)
+  @starts.push(@text.size)
+}
+
+fn Figures.add_row(edit self, tally: Tally, share: Share?) {
+  count = share?.count else 0
+  total = share.map(inside => tally.groups[inside.group].total) else 1
+  @add((edit text) => {
+    if tally.groups.size == 1 {
+      add_with_commas(edit text, count)
+    } else {
+      text.add(with_commas(tally.draws_with(share)))
+    }
+  })
+
+  // With no draw to pick, there are no odds.
+  @add((edit text) => if tally.total.is_zero() {
+    text.add("-")
+  } else {
+    add_odds(edit text, count, total)
+  })
+
+  @add((edit text) => text.add(describe_chance(odds.chance(count, total))))
+}
+
+fn Figures.write_row(self, row: Size, edit output: Text) {
+  for column, width in @widths {
+    number = row * figure_columns + column
+    cell = @text[@starts[number]..@starts[number + 1]]
+    for _ in cell.size..width { output.push(' ') }
+    output.add(cell)
+    output.add(if column + 1 < figure_columns { "  " } else { "\n" })
+  }
+}
+
+fn add_odds(edit text: Text, count: Count, total: Count) {
   fraction = odds.fraction(count, total)
-  "{fraction.numerator}/{fraction.denominator}"
+  add_digits(edit text, fraction.numerator)
+  text.push('/')
+  add_digits(edit text, fraction.denominator)
+}
+
+// Any count is two Ints in this base.
+const word_base = 1_000_000_000_000_000_000
+
+fn split_digits(count: Count) -> (Int, Int) {
+  if count < word_base { return (0, Int(count)) }
+
+  high = count / word_base
+  (Int(high), Int(count - high * word_base))
+}
+
+fn add_digits(edit text: Text, count: Count) {
+  (high, low) = split_digits(count)
+  if high > 0 {
+    text.add_int(high)
+    for _ in max(low, 1).ilog10()..17 { text.push('0') }
+  }
+
+  text.add_int(low)
+}
+
+fn add_with_commas(edit text: Text, count: Count) {
+  (high, low) = split_digits(count)
+  if high == 0 { return text.add(low.with_commas()) }
+
+  text.add(high.with_commas())
+  text.add((word_base + low).with_commas()[1..])  // The added 1 keeps the leading zeros.
 }
 
 fn describe_chance(chance: Chance) -> Text {

@@ -6,19 +6,34 @@ import ./permanent
 
 pub data Pair { person: Size, task: Size }
 
+// A pair is in `count` of its person's group's draws. The other groups don't change its odds.
+pub data Share { group: Size, count: Count }
+
+pub data GroupTally {
+  size: Size,
+  total: Count,
+  elsewhere: Nat?,  // The other groups' draws, if any pair inside this one was asked about.
+}
+
 pub data Tally {
   total: Nat,
-  group_sizes: List<Size>,  // There are no groups if there's no draw.
-  pair_counts: List<Nat>,   // For each pair that was asked about, the draws that have it.
+  groups: List<GroupTally>,  // There are no groups if there's no draw.
+  shares: List<Share?>,      // For each pair that was asked about, unless it's in no group.
+}
+
+// The number of all the draws that have this share's pair.
+pub fn Tally.draws_with(self, share: Share?) -> Nat {
+  inside = share else return Nat.zero()
+  elsewhere = @groups[inside.group].elsewhere else panic("its group was asked about")
+  elsewhere.mul(to_nat(inside.count))
 }
 
 pub data GroupTooLarge { people: List<Size> }
 
 // Counts all the valid draws, and those that have each of the pairs.
 pub fn count(choices: Choices, pairs: [Pair]) -> Tally {
-  var pair_counts = List.filled(pairs.size, Nat.zero())
-  all_groups = groups.split(choices)
-    else return Tally { total: Nat.zero(), group_sizes: [], pair_counts }
+  var shares = List<Share?>.filled(pairs.size, none)
+  all_groups = groups.split(choices) else return Tally { total: Nat.zero(), groups: [], shares }
 
   for group in all_groups {
     if group.people.size > matrix.max_size { fail GroupTooLarge { people: group.people.sorted() } }
@@ -33,17 +48,24 @@ pub fn count(choices: Choices, pairs: [Pair]) -> Tally {
   var total = Nat.from_u64(1)
   for counts in group_counts { total = total.mul(to_nat(counts.total)) }
 
-  // A pair whose person and task are in different groups is in no draw, and keeps its zero.
-  for number, inside in inside_groups {
-    counts = group_counts[number]
-    elsewhere = total.div_rem(to_nat(counts.total)) else panic("each group has a draw")
+  var tallies = List.filled_by(all_groups.size, number => {
+    GroupTally {
+      size: all_groups[number].people.size,
+      total: group_counts[number].total,
+      elsewhere: none,
+    }
+  })
+
+  // A pair whose person and task are in different groups is in no draw, and gets no share.
+  for group, inside in inside_groups {
+    counts = group_counts[group]
+    tallies[group].elsewhere = total.div_rem(to_nat(counts.total))?.quotient
     for pair in inside.pairs {
-      pair_counts[pair.index] =
-        elsewhere.quotient.mul(to_nat(counts.pairs[pair.asked][pair.column]))
+      shares[pair.index] = Share { group, count: counts.pairs[pair.asked][pair.column] }
     }
   }
 
-  Tally { total, group_sizes: all_groups.map(group => group.people.size), pair_counts }
+  Tally { total, groups: tallies, shares }
 }
 
 // What's asked of one group: some rows of its matrix, and the pairs that are wanted from them.

@@ -4,6 +4,8 @@ fn count_rows(rows: [List<Bool>], pairs: [Pair]) -> Tally {
   count(Choices { task_count: rows.size, tasks_of: plain.allowed_tasks(rows) }, pairs)
 }
 
+fn Tally.pair_counts(self) -> List<Nat> { @shares.map(share => @draws_with(share)) }
+
 fn pairs_of(person: Size, size: Size) -> List<Pair> {
   List.filled_by(size, task => Pair { person, task })
 }
@@ -13,7 +15,7 @@ test "the total and each pair's count are the plain ones" (sample: Sample) {
   pairs = List.filled_by(rows.size, person => pairs_of(person, rows.size)).flat_map(row => row)
   tally = count_rows(rows, pairs)
   expect "{tally.total}" == "{plain.count_draws(rows)}"
-  expect tally.pair_counts.map(count => "{count}")
+  expect tally.pair_counts().map(count => "{count}")
     == pairs.map(pair => "{plain.count_pair_draws(rows, pair.person, pair.task)}")
 }
 
@@ -21,16 +23,17 @@ test "one person's counts add up to a total that no word holds" {
   // Twelve families of eight each draw among themselves, which 14,833 ways do.
   rows = rows_where(96, (person, task) => person % 12 == task % 12 and person != task)
   tally = count_rows(rows, pairs_of(each(0, 50, 95), 96))
-  expect tally.total == Nat.from_u64(14_833).pow(12) and tally.group_sizes == [8; 12]
+  expect tally.total == Nat.from_u64(14_833).pow(12)
+    and tally.groups.map(group => group.size) == [8; 12]
 
   var sum = Nat.zero()
-  for count in tally.pair_counts { sum = sum.add(count) }
+  for count in tally.pair_counts() { sum = sum.add(count) }
   expect sum == tally.total
 }
 
 test "a pair that's asked about twice is counted twice" {
   pair = Pair { person: 2, task: 0 }
-  expect count_rows(rows_where(4, (_, _) => true), [pair, pair]).pair_counts
+  expect count_rows(rows_where(4, (_, _) => true), [pair, pair]).pair_counts()
     == [Nat.from_u64(6), Nat.from_u64(6)]
 }
 
