@@ -7,13 +7,13 @@
 // Once the subsets' final size is fixed, a row's factor is known as soon as its few exceptions have
 // been taken. So each step multiplies a state's partial terms by the factors that it finishes, and
 // adds them to the next state's. That's one small update, however many subsets the state has.
-part merge_pairs
+part merge_pairs, merge_runs
 
 import hint
 import ./lanes { Lanes, Modulus }
 import ./matrix { Columns }
 import ./merge_order { Exceptions }
-import ./merge_steps { Choice, Layer, Step }
+import ./merge_steps { Layer, Step }
 import ./primes { Prime }
 import ./sums { Sums }
 
@@ -56,17 +56,24 @@ fn Plan.first_value(self, size: Int, prime: Prime) -> F64 {
   F64(value)
 }
 
-// Works out, for each kind of state, the product of a choice's sign and the closing rows' factors.
+type Factors<width> { of_choice: [[F64; width]; 2] }
+
+// Works out, for each two choices and then each kind of state, the product of the choice's sign and
+// the closing rows' factors.
 inline fn Plan.find_factors<width>(
   self,
   step: Step,
-  choice: Choice,
   sweep: Sweep<width>,
-  edit factors: List<[F64; width]>,
+  edit factors: List<Factors<width>>,
 ) {
-  is_negative = (step.columns & ~choice.added).count_ones() % 2 == 1
   factors.clear()
-  factors.grow_to(step.examples.size, [if is_negative { -1.0 } else { 1.0 }; width])
+  for c in 0..step.choices.size by 2 {
+    sign = if (step.columns & ~step.choices[c]).count_ones() % 2 == 0 { 1.0 } else { -1.0 }
+    factors.grow_by(step.examples.size, Factors<width> {
+      of_choice: [[sign; width], [-sign; width]],
+    })
+  }
+
   for row in step.closing_rows {
     exceptions = @exceptions.of_row[row]
     are_allowed = exceptions == @rows[row]
@@ -77,97 +84,15 @@ inline fn Plan.find_factors<width>(
       if sweep.omitted_rows[lane] == row { (base[lane], slope[lane]) = (1.0, 0.0) }
     }
 
-    for kind, example in step.examples {
-      count = F64(((example | choice.added) & exceptions).count_ones())
-      for lane in 0..width {
-        factors[kind][lane] *= count.mul_add(slope[lane], base[lane])
+    for c, added in step.choices {
+      for kind, edit factor in factors.chunk(c / 2, step.examples.size) {
+        count = F64(((step.examples[kind] | added) & exceptions).count_ones())
+        for lane in 0..width {
+          factor.of_choice[c % 2][lane] *= count.mul_add(slope[lane], base[lane])
+        }
       }
     }
   }
-}
-
-// Sums over so many updates stay exact.
-const max_run = 1024
-
-// The updates that one choice makes to some states of one size.
-type Run {
-  kinds: [u16],
-  next_ranks: [u16],
-  is_crowded: Bool,
-  // Where the values start that are read, and those that are added to. One side is the run's
-  // states, and the other is what `next_ranks` counts from.
-  from: Size,
-  to: Size,
-}
-
-inline fn each_run<direction>(step: Step, choice: Choice, final_size: Int, visit: fn(Run)) {
-  added = choice.added.count_ones()
-  first_before = live_states(step.from, final_size).0
-  first_after = live_states(step.to, final_size).0
-  largest = final_size - added
-  for size in max(largest - step.to.columns_left, 0)..=min(largest, step.from.columns_taken) {
-    size_end = Int(step.from.starts[size + 1])
-    for start in Int(step.from.starts[size])..size_end by max_run {
-      end = min(start + max_run, size_end)
-      before = start - first_before
-      after = step.to.starts[size + added] - first_after
-      visit(Run {
-        kinds: step.kinds[start..end],
-        next_ranks: choice.next_ranks[start..end],
-        is_crowded: step.is_crowded,
-        from: if direction == forward { before } else { after },
-        to: if direction == forward { after } else { before },
-      })
-    }
-  }
-}
-
-// Going forward, a state's value is the sum of its terms so far. Going backward, it's the sum of
-// the ways that they can end.
-const forward = 0
-const backward = 1
-
-// Makes a run's updates. `from` and `to` start at the run's values. Each product is passed on with
-// the place that it was added to.
-inline fn update<width, direction>(
-  run: Run,
-  moduli: [Modulus; width],
-  factors: [[F64; width]],
-  from: [[F64; width]],
-  edit to: [[F64; width]],
-  note: fn(Int, [F64; width]),
-) {
-  require run.kinds.size == run.next_ranks.size
-  require run.kinds.size <= if direction == forward { from.size } else { to.size }
-
-  for k, kind in run.kinds {
-    source = if direction == forward { k } else { Int(run.next_ranks[k]) }
-    target = if direction == forward { Int(run.next_ranks[k]) } else { k }
-    var product = copy factors[kind], value = copy from[source], sum = copy to[target]
-    for lane in 0..width {
-      product[lane] = moduli[lane].product(product[lane], value[lane])
-      sum[lane] += product[lane]
-    }
-
-    if direction == forward and run.is_crowded {
-      for lane in 0..width { sum[lane] = moduli[lane].remainder(sum[lane]) }
-    }
-
-    to[target] = sum
-    note(target, product)
-  }
-}
-
-// Each of the hot loops is kept in a function of its own, where it has all the registers.
-simd fn Sweep.update<width, direction>(
-  self,
-  run: Run,
-  factors: [[F64; width]],
-  from: [[F64; width]],
-  edit to: [[F64; width]],
-) {
-  hint.no_inline()
-  update<width, direction>(run, @moduli, factors, from[run.from..], edit to[run.to..], (_, _) => {})
 }
 
 // Works out the values on one side of a step from those on the other.
@@ -177,15 +102,16 @@ simd fn Plan.cross<width, direction>(
   sweep: Sweep<width>,
   from: [[F64; width]],
   edit to: [[F64; width]],
-  edit factors: List<[F64; width]>,
+  edit factors: List<Factors<width>>,
 ) {
-  to.fill([0.0; width])
-  for choice in step.choices {
-    @find_factors(step, choice, sweep, edit factors)
-    each_run<direction>(step, choice, sweep.size, run => {
-      sweep.update<direction>(run, factors, from, edit to)
-    })
-  }
+  @find_factors(step, sweep, edit factors)
+  sweep.each_run<direction>(step, edit to, (run, edit targets) => {
+    if run.is_double {
+      sweep.update<direction, 2>(step, run, factors, from, edit targets)
+    } else {
+      sweep.update<direction, 1>(step, run, factors, from, edit targets)
+    }
+  })
 }
 
 // Adds up the terms of these sizes, with a lane for each prime.
@@ -194,7 +120,7 @@ fn Plan.totals<width>(self, under: [Prime], sizes: [Int]) -> List<Sums> {
   most = @most_live(sizes)
   var now = List.filled(most, [0.0; width])
   var next = List.filled(most, [0.0; width])
-  var factors = List<[F64; width]>()
+  var factors = List<Factors<width>>()
   for size in sizes {
     var sweep = Sweep<width> { size, moduli: [Modulus(primes.all[0]); width] }, first = [0.0; width]
     for lane, prime in under {
@@ -223,24 +149,15 @@ fn Plan.most_live(self, sizes: [Int]) -> Size {
   most
 }
 
-// Deals out the sizes back and forth, from the largest, which takes longest.
-fn Plan.sizes_of_part(self, part: Int, parts: Int) -> List<Int> {
-  var sizes = List<Int>()
-  for turn in 0..=@rows.size / 2 {
-    seat = turn % (2 * parts)
-    if min(seat, 2 * parts - 1 - seat) == part { sizes.push(@rows.size / 2 - turn) }
-  }
-
-  sizes
-}
-
 // Returns the sums under each prime, with the pairs of the first `asked` rows.
 pub fn Plan.add_up(self, asked: Size, under: [Prime]) -> List<Sums> {
-  // Starting threads takes as long as a small sum.
+  // The largest sizes take longest, so they go first. Starting threads takes as long as a small
+  // sum.
+  all_sizes = List.filled_by(@rows.size / 2 + 1, k => @rows.size / 2 - k)
   sweeps = if asked == 0 { 1 } else { (asked / 8 + 2) * under.size }
-  parts = if @work * sweeps < 900_000 { 1 } else { 4 }
+  parts = if @work * sweeps < 900_000 { 1 } else { all_sizes.size }
   sums.of_parts(parts, under.size, asked, part => {
-    sizes = @sizes_of_part(part, parts)
+    sizes = all_sizes.chunk(part, all_sizes.size / parts)
     match (asked, under.size) {
       (0, 0..=2) => @totals<2>(under, sizes)
       (0, _) => @totals<4>(under, sizes)

@@ -10,10 +10,10 @@ part of merge
 type Workspace<n> {
   starts: List<Size> = [],     // Where each layer's values start, and where the last one's end.
   plain: [List<[F64; n]>; 2],  // For each direction.
-  plain_factors: List<[F64; n]> = [],
+  plain_factors: List<Factors<n>> = [],
   now: List<Lanes>,
   next: List<Lanes>,
-  factors: List<Lanes> = [],
+  factors: List<Factors<lanes.width>> = [],
 }
 
 fn Plan.layer_starts(self, size: Int) -> List<Size> {
@@ -106,15 +106,9 @@ fn Plan.sweep_plainly<n>(self, size: Int, under: [Prime], edit space: Workspace<
   space.plain[forward][last]
 }
 
-simd fn Sweep.reduce<width>(self, edit values: [[F64; width]]) {
-  for edit value in values {
-    for lane in 0..width { value[lane] = @moduli[lane].remainder(value[lane]) }
-  }
-}
-
 // Sweeps from where the group's rows close to one end, and adds the sums for the columns on the
 // way.
-fn Plan.sweep_without<n, direction>(
+simd fn Plan.sweep_without<n, direction>(
   self,
   group: [Closing],
   sweep: Sweep<lanes.width>,
@@ -144,8 +138,8 @@ fn Plan.sweep_without<n, direction>(
     for place, closing in group {
       if (number >= closing.step) != is_forward { continue }
 
-      for c, choice in @steps[number].choices {
-        matrix.each_column(choice.added, column => {
+      for c, added in @steps[number].choices {
+        matrix.each_column(added, column => {
           for k in 0..n {
             found[k].pairs[closing.row][column] += 2 * lanes.to_int(by_choice[c][place * n + k])
           }
@@ -177,62 +171,93 @@ simd fn Plan.cross_and_complete<n, direction>(
   from: [Lanes],
   edit to: [Lanes],
   opposite: [[F64; n]],
-  edit factors: List<Lanes>,
+  edit factors: List<Factors<lanes.width>>,
 ) -> [Lanes; merge_steps.max_choices] {
   var by_choice = [lanes.zeros; merge_steps.max_choices]
-  to.fill(lanes.zeros)
-  for c, choice in step.choices {
-    @find_factors(step, choice, sweep, edit factors)
-    each_run<direction>(step, choice, sweep.size, run => {
-      if choice.added == 0 {
-        sweep.update<direction>(run, factors, from, edit to)
-      } else {
-        lanes.add(
-          edit by_choice[c],
-          update_and_complete<n, direction>(sweep, run, factors, from, edit to, opposite),
-        )
-      }
-    })
-  }
+  @find_factors(step, sweep, edit factors)
+  sweep.each_run<direction>(step, edit to, (run, edit targets) => {
+    edit sums = by_choice[run.choice..]
+    match (run.is_double, run.choice) {
+      (false, 0) => sweep.update<direction, 1>(step, run, factors, from, edit targets)
+      (false, _) => complete<n, direction, 1, 0>(
+        step,
+        sweep,
+        run,
+        factors,
+        from,
+        edit targets,
+        opposite,
+        edit sums,
+      )
+      (true, 0) => complete<n, direction, 2, 1>(
+        step,
+        sweep,
+        run,
+        factors,
+        from,
+        edit targets,
+        opposite,
+        edit sums,
+      )
+      (true, _) => complete<n, direction, 2, 0>(
+        step,
+        sweep,
+        run,
+        factors,
+        from,
+        edit targets,
+        opposite,
+        edit sums,
+      )
+    }
+  })
 
   by_choice
 }
 
-simd fn update_and_complete<n, direction>(
+// Makes a run's updates, and adds up the whole terms of each of its choices but the first
+// `skipped`.
+simd fn complete<n, direction, choices, skipped>(
+  step: Step,
   sweep: Sweep<lanes.width>,
   run: Run,
-  factors: [Lanes],
+  factors: [Factors<lanes.width>],
   from: [Lanes],
   edit to: [Lanes],
   opposite: [[F64; n]],
-) -> Lanes {
+  edit by_choice: [Lanes],
+) {
   require opposite.size == to.size
 
   hint.no_inline()
 
   // The two parts of each product are added up apart, and reduced only at the end.
-  var highs = lanes.zeros, lows = lanes.zeros
+  var highs = [lanes.zeros; choices], lows = [lanes.zeros; choices]
   rests = opposite[run.to..]
-  update<lanes.width, direction>(
+  update<lanes.width, direction, choices>(
+    step,
     run,
     sweep.moduli,
     factors,
     from[run.from..],
     edit to[run.to..],
-    (target, product) => {
+    (c, target, product) => {
+      if c < skipped { return }
+
       rest = repeated(rests[target])
       for lane in 0..lanes.width {
         (high, low) = lanes.split_product<primes.bits>(product[lane], rest[lane])
-        highs[lane] += high
-        lows[lane] += low
+        highs[c][lane] += high
+        lows[c][lane] += low
       }
     },
   )
 
-  for lane in 0..lanes.width {
-    modulus = sweep.moduli[lane]
-    lows[lane] = modulus.remainder(modulus.long_remainder(highs[lane]) + lows[lane])
-  }
+  for c in skipped..choices {
+    for lane, modulus in sweep.moduli {
+      lows[c][lane] = modulus.remainder(modulus.long_remainder(highs[c][lane]) + lows[c][lane])
+    }
 
-  lows
+    lanes.add(edit by_choice[c], lows[c])
+  }
 }

@@ -13,7 +13,7 @@ pub const max_choices = 1 << max_step_columns
 pub const max_closing_rows = 5
 
 // So many reduced products can be added up, and multiplied again without being reduced first.
-const max_arrivals = 1024
+pub const max_arrivals = 1024
 
 // The states between two steps, in order of their subsets' size. A state's *rank* is its place
 // among those of its size.
@@ -26,23 +26,21 @@ pub type Layer {
 // Ranks and kinds take most of a plan's memory, so they have just 16 bits.
 pub type TooManyStates {}
 
-// One of the ways to add some of a step's columns to a subset.
-pub data Choice {
-  added: Columns,
-  next_ranks: List<u16>,  // That of the state that each state turns into.
+// What becomes of a state, without a step's first column and with it.
+pub data Move {
+  kind: u16,  // The step's factors are the same for all the states of one kind.
+  next_ranks: [u16; 2],
 }
 
 pub data Step {
   from: Layer,
   to: Layer,
   columns: Columns,
-  choices: List<Choice>,
+  choices: List<Columns>,    // The subsets of those. Each odd one adds the first to the one before.
+  moves: List<List<Move>>,   // For each two choices, and then each state.
   closing_rows: List<Size>,  // The rows whose factors this step multiplies in.
-  // Those factors are the same for all the states of one kind, so an example subset stands for
-  // each.
-  kinds: List<u16>,
-  examples: List<Columns>,
-  is_crowded: Bool,  // Whether more than `max_arrivals` updates might reach one state.
+  examples: List<Columns>,   // A subset of each kind.
+  is_crowded: Bool,          // Whether more than `max_arrivals` updates might reach one state.
 }
 
 // Gives a number to each state, by counting a subset's columns in each class as one digit.
@@ -156,9 +154,10 @@ simd fn States.advance(edit self, exceptions: Exceptions, columns: Columns) -> S
   by_kind = Numbering(exceptions, @taken & exceptions.of_rows(closing), closing)
   if by_kind.count > 1 << 16 { fail TooManyStates {} }
 
-  var kinds = List.filled(@places.size, u16(0)), examples = List<Columns>()
+  var blank = List.filled(@places.size, Move { kind: 0, next_ranks: [0, 0] })
+  var examples = List<Columns>()
   @numbering.list_sums(edit @sums, column => by_kind.weights[column])
-  for number, place in @places { kinds[place] = u16(@sums[number]) }
+  for number, place in @places { blank[place].kind = u16(@sums[number]) }
   by_kind.list_sums(edit examples, column => u32(1) << column)
 
   @taken |= columns
@@ -168,15 +167,18 @@ simd fn States.advance(edit self, exceptions: Exceptions, columns: Columns) -> S
   from = replace(edit @layer, layer)
 
   before.list_sums(edit @sums, column => @numbering.weights[column])
-  choices = subsets_of(columns).map(added => {
+  choices = subsets_of(columns)
+  var moves = List<List<Move>>()
+  for _ in 1..choices.size / 2 { moves.push(blank) }
+  moves.push(blank)
+  for c, added in choices {
     ranks = @ranks[@numbering.of(added)..]
-    var next_ranks = List.filled(@places.size, u16(0))
-    for number, place in @places { next_ranks[place] = ranks[@sums[number]] }
-    Choice { added, next_ranks }
-  })
+    edit of_choice = moves[c / 2][..]
+    for number, place in @places { of_choice[place].next_ranks[c % 2] = ranks[@sums[number]] }
+  }
 
   is_crowded = most_merged(before, @numbering) * choices.size > max_arrivals
-  Step { from, to: @layer, columns, choices, closing_rows, kinds, examples, is_crowded }
+  Step { from, to: @layer, columns, choices, moves, closing_rows, examples, is_crowded }
 }
 
 inline fn States.rank_by_size(edit self, all_columns: Size) -> Layer {
