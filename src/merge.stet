@@ -48,12 +48,23 @@ fn live_count(layer: Layer, size: Int) -> Size {
   end - first
 }
 
-// What a term starts as: 1 / 2^n under the prime, or twice that if it stands for its complement
-// too.
-fn Plan.first_value(self, size: Int, prime: Prime) -> F64 {
-  var value = if 2 * size < @rows.size { 2 } else { 1 }
-  for _ in 0..@rows.size { value = (value + value % 2 * prime) / 2 }
-  F64(value)
+// The lanes take the primes in turn.
+fn sweep_for<width>(size: Int, under: [Prime]) -> Sweep<width> {
+  var sweep = Sweep<width> { size, moduli: [Modulus(under[0]); width] }
+  for lane in 0..width { sweep.moduli[lane] = Modulus(under[lane % under.size]) }
+  sweep
+}
+
+// A term starts as 1 / 2^n under the prime, or twice that if it stands for its complement too.
+fn Plan.first_values<width>(self, size: Int, under: [Prime]) -> [F64; width] {
+  var values = [0.0; width]
+  for lane, prime in under {
+    var value = if 2 * size < @rows.size { 2 } else { 1 }
+    for _ in 0..@rows.size { value = (value + value % 2 * prime) / 2 }
+    values[lane] = Modulus(prime).remainder(F64(value))
+  }
+
+  values
 }
 
 type Factors<width> { of_choice: [[F64; width]; 2] }
@@ -114,39 +125,41 @@ simd fn Plan.cross<width, direction>(
   })
 }
 
+// Room for the values of an even layer and an odd one, and for the factors of the step between
+// them.
+type TwoLayers<width> { values: [List<[F64; width]>; 2], factors: List<Factors<width>> = [] }
+
+fn Plan.two_layers<width>(self, sizes: [Int]) -> TwoLayers<width> {
+  var most = [1, 1]
+  for size in sizes {
+    for number, step in @steps {
+      edit of_parity = most[(number + 1) % 2]
+      of_parity = max(of_parity, live_count(step.to, size))
+    }
+  }
+
+  TwoLayers<width> {
+    values: [List.filled(most[0], [0.0; width]), List.filled(most[1], [0.0; width])],
+  }
+}
+
 // Adds up the terms of these sizes, with a lane for each prime.
 fn Plan.totals<width>(self, under: [Prime], sizes: [Int]) -> List<Sums> {
-  var found = List.filled(under.size, Sums(0))
-  most = @most_live(sizes)
-  var now = List.filled(most, [0.0; width])
-  var next = List.filled(most, [0.0; width])
-  var factors = List<Factors<width>>()
+  var found = List.filled(under.size, Sums(0)), latest = @two_layers<width>(sizes)
   for size in sizes {
-    var sweep = Sweep<width> { size, moduli: [Modulus(primes.all[0]); width] }, first = [0.0; width]
-    for lane, prime in under {
-      sweep.moduli[lane] = Modulus(prime)
-      first[lane] = @first_value(size, prime)
+    sweep = sweep_for<width>(size, under)
+    latest.values[0][0] = @first_values<width>(size, under)
+    for number, step in @steps {
+      latest.values.edit_two(number % 2, 1 - number % 2, (edit from, edit to) => {
+        @cross<width, forward>(step, sweep, from, edit to, edit latest.factors)
+      })
     }
 
-    now[0] = first
-    for step in @steps {
-      @cross<width, forward>(step, sweep, now, edit next[..live_count(step.to, size)], edit factors)
-      swap(edit now, edit next)
-    }
-
-    for lane, edit under_prime in found { under_prime.total += lanes.to_int(now[0][lane]) }
+    totals = latest.values[@steps.size % 2][0]
+    for lane, edit under_prime in found { under_prime.total += lanes.to_int(totals[lane]) }
   }
 
   found
-}
-
-fn Plan.most_live(self, sizes: [Int]) -> Size {
-  var most = 1
-  for size in sizes {
-    for step in @steps { most = max(most, live_count(step.to, size)) }
-  }
-
-  most
 }
 
 // Returns the sums under each prime, with the pairs of the first `asked` rows.
@@ -155,13 +168,13 @@ pub fn Plan.add_up(self, asked: Size, under: [Prime]) -> List<Sums> {
   // sum.
   all_sizes = List.filled_by(@rows.size / 2 + 1, k => @rows.size / 2 - k)
   sweeps = if asked == 0 { 1 } else { (asked / 8 + 2) * under.size }
-  parts = if @work * sweeps < 900_000 { 1 } else { all_sizes.size }
+  parts = if @work * sweeps < 400_000 { 1 } else { all_sizes.size }
   sums.of_parts(parts, under.size, asked, part => {
     sizes = all_sizes.chunk(part, all_sizes.size / parts)
     match (asked, under.size) {
-      (0, 0..=2) => @totals<2>(under, sizes)
-      (0, _) => @totals<4>(under, sizes)
       (_, 0) => []
+      (0, 1..=2) => @totals<2>(under, sizes)
+      (0, _) => @totals<4>(under, sizes)
       (_, 1) => @pair_sums<1>(asked, under, sizes)
       (_, 2) => @pair_sums<2>(asked, under, sizes)
       else => @pair_sums<2>(asked, under[..2], sizes) + @pair_sums<1>(asked, under[2..], sizes)

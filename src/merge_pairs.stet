@@ -1,19 +1,18 @@
 // The counts of some rows' pairs, from the same steps.
 //
 // A pair's count is the sum of the terms without its row's factor, each signed by whether its
-// subset has the column. Plain sweeps go forward and backward first, and keep every layer. A sweep
-// without the row then sets out each way from the step that closes it. At each column that it
-// passes, it's multiplied by the plain values from the other direction, which completes its terms.
+// subset has the column. A sweep without the row sets out each way from the step that closes it. At
+// each column that it passes, it's multiplied by the values of a plain sweep from the other end,
+// which completes its terms.
 part of merge
 
-// The plain sweeps' values for one size, under `n` primes, and room for the other sweeps'.
+// The values of one size's sweeps, under `n` primes.
 type Workspace<n> {
-  starts: List<Size> = [],     // Where each layer's values start, and where the last one's end.
-  plain: [List<[F64; n]>; 2],  // For each direction.
+  // Every layer of the plain sweeps. One that turns back overwrites the values that it passes.
+  plain: List<[F64; n]>,
+  starts: List<Size> = [],  // Where each layer starts in that, and where the last one ends.
   plain_factors: List<Factors<n>> = [],
-  now: List<Lanes>,
-  next: List<Lanes>,
-  factors: List<Factors<lanes.width>> = [],
+  latest: TwoLayers<lanes.width>,
 }
 
 fn Plan.layer_starts(self, size: Int) -> List<Size> {
@@ -39,71 +38,95 @@ fn Plan.pair_sums<n>(self, asked: Size, under: [Prime], sizes: [Int]) -> List<Su
   all_live = sizes.map(size => @layer_starts(size)[@steps.size + 1]).max() else 0
   var found = List.filled(n, Sums(asked))
   var space = Workspace<n> {
-    plain: [List.filled(all_live, [0.0; n]), List.filled(all_live, [0.0; n])],
-    now: List.filled(@most_live(sizes), lanes.zeros),
-    next: List.filled(@most_live(sizes), lanes.zeros),
+    plain: List.filled(all_live, [0.0; n]),
+    latest: @two_layers<lanes.width>(sizes),
   }
 
-  for size in sizes {
-    totals = @sweep_plainly(size, under, edit space)
-    for k in 0..n { found[k].total += lanes.to_int(totals[k]) }
-
-    // A row has a lane for each prime, and rows that close near each other share a sweep.
-    for group in closings.chunks(lanes.width / n) {
-      var sweep = Sweep<lanes.width> { size, moduli: [Modulus(under[0]); lanes.width] }
-      for lane in 0..lanes.width {
-        sweep.moduli[lane] = Modulus(under[lane % n])
-        sweep.omitted_rows[lane] = group.get(lane / n)?.row
-      }
-
-      @sweep_without<n, forward>(group, sweep, edit space, edit found)
-      @sweep_without<n, backward>(group, sweep, edit space, edit found)
-    }
-  }
-
+  // A row has a lane for each prime, and rows that close near each other share a sweep.
+  groups = closings.chunks(lanes.width / n).list()
+  for size in sizes { @add_pair_terms(size, under, groups, edit space, edit found) }
   found
 }
 
-// Fills in every layer's plain values, and returns the sum of the terms.
-fn Plan.sweep_plainly<n>(self, size: Int, under: [Prime], edit space: Workspace<n>) -> [F64; n] {
+fn Plan.add_pair_terms<n>(
+  self,
+  size: Int,
+  under: [Prime],
+  groups: [[Closing]],
+  edit space: Workspace<n>,
+  edit found: [Sums],
+) {
   space.starts = @layer_starts(size)
   last = space.starts[@steps.size]
-  var sweep = Sweep<n> { size, moduli: [Modulus(under[0]); n] }
-  for k, prime in under {
-    sweep.moduli[k] = Modulus(prime)
-    space.plain[forward][0][k] = sweep.moduli[k].remainder(@first_value(size, prime))
-    space.plain[backward][last][k] = 1.0
+  plain = sweep_for<n>(size, under)
+  space.plain[0] = @first_values<n>(size, under)
+  @sweep_plainly<n, forward>(plain, 0, @steps.size, edit space)
+  for k in 0..n { found[k].total += lanes.to_int(space.plain[last][k]) }
+
+  space.plain[last] = [1.0; n]
+  var layer = @steps.size
+  for group in reverse groups {
+    @sweep_plainly<n, backward>(plain, layer, group[group.size - 1].step + 1, edit space)
+    layer = group[group.size - 1].step + 1
+    @sweep_without<n, backward>(
+      group,
+      sweep_without_rows(size, under, group),
+      layer,
+      edit space,
+      edit found,
+    )
   }
 
-  for number, step in @steps {
+  @sweep_plainly<n, backward>(plain, layer, groups[0][0].step + 1, edit space)
+  layer = groups[0][0].step
+  for group in groups {
+    @sweep_plainly<n, forward>(plain, layer, group[0].step, edit space)
+    layer = group[0].step
+    @sweep_without<n, forward>(
+      group,
+      sweep_without_rows(size, under, group),
+      layer,
+      edit space,
+      edit found,
+    )
+  }
+}
+
+fn sweep_without_rows(size: Int, under: [Prime], group: [Closing]) -> Sweep<lanes.width> {
+  var sweep = sweep_for<lanes.width>(size, under)
+  for lane, edit row in sweep.omitted_rows { row = group.get(lane / under.size)?.row }
+  sweep
+}
+
+// Works out the plain values from one layer as far as another.
+fn Plan.sweep_plainly<n, direction>(
+  self,
+  sweep: Sweep<n>,
+  first_layer: Int,
+  last_layer: Int,
+  edit space: Workspace<n>,
+) {
+  for crossed in 0..(last_layer - first_layer).abs() {
+    number = if direction == forward { first_layer + crossed } else { first_layer - crossed - 1 }
     (start, middle, end) =
       (space.starts[number], space.starts[number + 1], space.starts[number + 2])
-    edit values = space.plain[forward]
-    @cross<n, forward>(
-      step,
-      sweep,
-      values[start..middle],
-      edit values[middle..end],
-      edit space.plain_factors,
-    )
-    sweep.reduce(edit values[middle..end])
+    step = @steps[number]
+    edit values = space.plain
+    edit factors = space.plain_factors
+    if direction == forward {
+      @cross<n, forward>(step, sweep, values[start..middle], edit values[middle..end], edit factors)
+      sweep.reduce(edit values[middle..end])
+    } else {
+      @cross<n, backward>(
+        step,
+        sweep,
+        values[middle..end],
+        edit values[start..middle],
+        edit factors,
+      )
+      sweep.reduce(edit values[start..middle])
+    }
   }
-
-  for number, step in reverse @steps {
-    (start, middle, end) =
-      (space.starts[number], space.starts[number + 1], space.starts[number + 2])
-    edit values = space.plain[backward]
-    @cross<n, backward>(
-      step,
-      sweep,
-      values[middle..end],
-      edit values[start..middle],
-      edit space.plain_factors,
-    )
-    sweep.reduce(edit values[start..middle])
-  }
-
-  space.plain[forward][last]
 }
 
 // Sweeps from where the group's rows close to one end, and adds the sums for the columns on the
@@ -112,28 +135,31 @@ simd fn Plan.sweep_without<n, direction>(
   self,
   group: [Closing],
   sweep: Sweep<lanes.width>,
+  first_layer: Int,
   edit space: Workspace<n>,
   edit found: [Sums],
 ) {
   is_forward = direction == forward
-  first_layer = if is_forward { group[0].step } else { group[group.size - 1].step + 1 }
-  for k, value in space.plain[direction][space.starts[first_layer]..space.starts[first_layer + 1]] {
-    space.now[k] = repeated(value)
+  edit latest = space.latest
+  for k, value in space.plain[space.starts[first_layer]..space.starts[first_layer + 1]] {
+    latest.values[first_layer % 2][k] = repeated(value)
   }
 
   for crossed in 1..=if is_forward { @steps.size - first_layer } else { first_layer } {
     layer = if is_forward { first_layer + crossed } else { first_layer - crossed }
     number = if is_forward { layer - 1 } else { layer }
-    opposite = space.plain[1 - direction][space.starts[layer]..space.starts[layer + 1]]
-    by_choice = @cross_and_complete<n, direction>(
-      @steps[number],
-      sweep,
-      space.now,
-      edit space.next[..opposite.size],
-      opposite,
-      edit space.factors,
-    )
-    swap(edit space.now, edit space.next)
+    opposite = space.plain[space.starts[layer]..space.starts[layer + 1]]
+    var by_choice = [lanes.zeros; merge_steps.max_choices]
+    latest.values.edit_two(1 - layer % 2, layer % 2, (edit from, edit to) => {
+      by_choice = @cross_and_complete<n, direction>(
+        @steps[number],
+        sweep,
+        from,
+        edit to[..opposite.size],
+        opposite,
+        edit latest.factors,
+      )
+    })
 
     for place, closing in group {
       if (number >= closing.step) != is_forward { continue }
@@ -151,7 +177,7 @@ simd fn Plan.sweep_without<n, direction>(
   // The terms that have a column were added twice, so taking all of them away once gives the signs.
   if not is_forward { return }
   for lane in 0..group.size * n {
-    all_terms = lanes.to_int(space.now[0][lane])
+    all_terms = lanes.to_int(latest.values[@steps.size % 2][0][lane])
     for edit sum in found[lane % n].pairs[group[lane / n].row] { sum -= all_terms }
   }
 }
