@@ -2,6 +2,7 @@
 import ./matrix { Columns, Count, Matrix }
 import ./primes { Prime }
 import ./ryser
+import ./sums { Sums }
 
 // `pairs[k][task]` is the number of draws that give the task to the kth person who was asked about.
 pub data Counts { total: Count, pairs: List<List<Count>> }
@@ -17,9 +18,7 @@ pub fn count(matrix: Matrix, asked: [Size]) -> Counts {
     counts.size == matrix.size() and counts.sum() == result.total
   }
 
-  under = primes.enough_for(matrix.bound())
-  sums = ryser.add_up(asked_first(matrix.bit_rows(), asked), asked.size, under)
-  total = rebuild(matrix, List.filled_by(under.size, k => sums[k].total.floor_mod(under[k])))
+  (total, sums) = add_up(matrix, asked)
   pairs: List<List<Count>> = List.filled_by(asked.size, k => List.filled_by(matrix.size(), task => {
     if not matrix.rows[asked[k]][task] { return 0 }
     Count(primes.recombine(sums.map(under_prime => under_prime.pairs[k][task])))
@@ -30,6 +29,27 @@ pub fn count(matrix: Matrix, asked: [Size]) -> Counts {
   }
 
   Counts { total, pairs }
+}
+
+// Returns the total, and the sums under enough primes for any pair's count.
+fn add_up(matrix: Matrix, asked: [Size]) -> (Count, List<Sums>) {
+  method = ryser.choose_method(asked_first(matrix.bit_rows(), asked))
+  under = primes.enough_for(matrix.bound())
+
+  // The total bounds each pair's count too, and is often a hundredth of the matrix's bound. Where
+  // that may spare merging a whole pass, it's worth finding the total first.
+  may_spare_a_pass = under.size == 3 and primes.enough_for(matrix.bound() / 128).size < 3
+  if method is :merged(_) and may_spare_a_pass and not asked.is_empty() {
+    total = rebuild(matrix, remainders_of_total(method.add_up(0, under)))
+    return (total, method.add_up(asked.size, primes.enough_for(total)))
+  }
+
+  sums = method.add_up(asked.size, under)
+  (rebuild(matrix, remainders_of_total(sums)), sums)
+}
+
+fn remainders_of_total(sums: [Sums]) -> List<Int> {
+  List.filled_by(sums.size, k => sums[k].total.floor_mod(primes.all[k]))
 }
 
 fn asked_first(rows: [Columns], asked: [Size]) -> List<Columns> {

@@ -37,3 +37,15 @@ test "the check rejects counts that are off for a person, or for a task" {
   expect not adds_up([[1, 2], [1, 2]], 3)
   expect adds_up([[1, 2]], 3) and not adds_up([[2, 2]], 3)
 }
+
+test "pairs take as many primes as the total needs, if that's found first" {
+  // Both have bounds that need three primes. The derangements do too, but not the households.
+  rows = each(
+    rows_where(26, (person, task) => person != task),
+    rows_where(26, (person, task) => person / 5 != task / 5),
+  )
+  (total, sums) = add_up(Matrix { rows }, [0])
+  expect primes.enough_for(Matrix { rows }.bound()).size == 3
+  expect sums.size == if rows[0][1] { 3 } else { 2 }
+  expect count(Matrix { rows }, [0]).pairs[0].sum() == total
+}

@@ -11,10 +11,19 @@ import ./primes { Prime }
 import ./sums { Sums }
 import ./walk
 
+pub type Method = merged(merge.Plan) | walked(rows: List<Columns>)
+
+pub fn choose_method(rows: [Columns]) -> Method {
+  plan = merge.plan(rows, merging_limit(rows.size)) else return :walked(rows)
+  :merged(plan)
+}
+
 // Returns the sums under each prime, with the pairs of the first `asked` rows.
-pub fn add_up(rows: [Columns], asked: Size, under: [Prime]) -> List<Sums> {
-  plan = merge.plan(rows, merging_limit(rows.size)) else return walk.add_up(rows, asked, under)
-  plan.add_up(asked, under)
+pub fn Method.add_up(self, asked: Size, under: [Prime]) -> List<Sums> {
+  match self {
+    :merged(plan) => plan.add_up(asked, under)
+    :walked(rows) => walk.add_up(rows, asked, under)
+  }
 }
 
 // The number of updates that take about as long as a walk. They also take memory, as a walk
