@@ -212,11 +212,15 @@ pub type Subsets {
   pub readonly count: Size = 0,
   pub readonly items: List<u16> = [],  // There's room after the last for a whole vector.
   // The words of the sieve's masks that have a bit set, and the subset of each one's first bit.
-  words: [u16; word_count + width] = [u16(0); word_count + width],
-  firsts: [u16; word_count + width] = [u16(0); word_count + width],
+  words: List<u16> = List.filled(word_count + width, 0),
+  firsts: List<u16> = List.filled(word_count + width, 0),
 }
 
-pub fn Subsets.new() -> Subsets { Subsets {} }
+pub fn Subsets.new() -> Subsets {
+  var subsets = Subsets {}
+  subsets.items.reserve((1 << columns) + width)  // Growing would touch new memory each time.
+  subsets
+}
 
 // Stores a mask's words after the first `stored`, and returns how many there are then.
 inline fn Subsets.add_words(edit self, stored: Int, mask_number: Int, words: Mask) -> Int {
