@@ -10,16 +10,16 @@ pub type Chance = impossible | remote | about(BasisPoints) | nearly_certain | fo
 // Returns the chance of a pair that's in `count` of the `total` draws.
 pub fn chance(count: Count, total: Count) -> Chance {
   require count <= total
-  tested claim (result is :impossible) == (count == 0)
-  tested claim (result is :forced) == (0 < count and count == total)
+  claim (result is :impossible) == (count == 0)
+  claim (result is :forced) == (0 < count and count == total)
 
   // A figure is within half a basis point of the truth, and so are 0% and 100% for the two ends.
-  tested claim if result is :about(points) {
+  claim if result is :about(points) {
     -total <= 2 * (10_000 * count - points * total) < total
   }
 
-  tested claim if result is :remote { 20_000 * count < total }
-  tested claim if result is :nearly_certain { 20_000 * count >= 19_999 * total }
+  claim if result is :remote { 20_000 * count < total }
+  claim if result is :nearly_certain { 20_000 * count >= 19_999 * total }
 
   if count == 0 { return :impossible }
   if count == total { return :forced }
@@ -40,15 +40,15 @@ pub data Fraction { numerator: Count, denominator: Count }
 // Returns `count / total` in its lowest terms.
 pub fn fraction(count: Count, total: Count) -> Fraction {
   require total > 0
-  tested claim result.denominator > 0
-  tested claim result.numerator * total == count * result.denominator
+  claim result.denominator > 0
+  claim result.numerator * total == count * result.denominator
 
   common = gcd(count, total)
   Fraction { numerator: divide_exactly(count, common), denominator: divide_exactly(total, common) }
 }
 
 fn divide_exactly(number: Count, divisor: Count) -> Count {
-  tested claim divisor > 0 and result * divisor == number
+  claim divisor > 0 and result * divisor == number
 
   quotient = number / divisor
   if quotient * divisor != number { panic("a common divisor leaves no remainder") }

@@ -13,8 +13,8 @@ pub fn count(matrix: Matrix, asked: [Size]) -> Counts {
     person < matrix.size() and asked.count(other => other == person) == 1
   }
 
-  tested claim result.pairs.size == asked.size
-  tested claim every counts in result.pairs {
+  claim result.pairs.size == asked.size
+  claim every counts in result.pairs {
     counts.size == matrix.size() and counts.sum() == result.total
   }
 
@@ -66,7 +66,7 @@ fn rebuild(matrix: Matrix, remainders: [Int]) -> Count {
   require remainders.size == primes.enough_for(matrix.bound()).size
 
   // If the remainders are right, so is the count. It never wraps around the primes' product.
-  tested claim if primes.are_remainders_of(remainders, matrix.draws()) { result == matrix.draws() }
+  claim if primes.are_remainders_of(remainders, matrix.draws()) { result == matrix.draws() }
 
   primes.recombine(remainders)
 }
