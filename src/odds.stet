@@ -14,9 +14,7 @@ pub fn chance(count: Count, total: Count) -> Chance {
   claim (result is :forced) == (0 < count and count == total)
 
   // A figure is within half a basis point of the truth, and so are 0% and 100% for the two ends.
-  claim if result is :about(points) {
-    -total <= 2 * (10_000 * count - points * total) < total
-  }
+  claim if result is :about(points) { -total <= 2 * (10_000 * count - points * total) < total }
 
   claim if result is :remote { 20_000 * count < total }
   claim if result is :nearly_certain { 20_000 * count >= 19_999 * total }

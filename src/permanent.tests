@@ -1,3 +1,4 @@
+import random
 import ./plain { Sample, rows_where }
 
 fn everyone(size: Size) -> List<Size> { List.filled_by(size, person => Size(person)) }
@@ -48,4 +49,23 @@ test "pairs take as many primes as the total needs, if that's found first" {
   expect primes.enough_for(Matrix { rows }.bound()).size == 3
   expect sums.size == if rows[0][1] { 3 } else { 2 }
   expect count(Matrix { rows }, [0]).pairs[0].sum() == total
+}
+
+test "gift exchanges that are too large for the small walk get the plain counts" (
+  extra: u8,
+  seed: u32,
+  has_households: Bool,
+) {
+  size = 9 + Int(extra) % 4
+  var rng = random.new(seed)
+  rows = if has_households {
+    plain.households(size, seed)
+  } else {
+    rows_where(size, (person, task) => person != task and rng.below(2) == 0)
+  }
+
+  person = rng.below(size)
+  counted = count(Matrix { rows }, [person])
+  expect counted.total == plain.count_draws(rows)
+  for task, draws in counted.pairs[0] { expect draws == plain.count_pair_draws(rows, person, task) }
 }

@@ -1,6 +1,5 @@
 #!/bin/sh
-# Counts the largest group that's allowed, with the largest count, which takes minutes on one core.
-# Run it as `PROGRAM=out/draws sh slow/largest.sh`.
+# Has the built program, $PROGRAM, count the largest group that's allowed, with the largest count.
 set -eu
 
 tasks=$(seq -s , 32)
@@ -10,4 +9,3 @@ output=$(seq 32 | sed "s/$/: $tasks/" | "$PROGRAM" - --all)
 echo "$output" | grep -qx 'Valid draws: 263,130,836,933,693,530,167,218,012,160,000,000'
 rows=$(echo "$output" | grep -c ' 8,222,838,654,177,922,817,725,562,880,000,000  *1/32  *3.13%$')
 [ "$rows" = 1024 ]
-echo passed
