@@ -9,7 +9,6 @@
 // adds them to the next state's. That's one small update, however many subsets the state has.
 part merge_pairs, merge_runs
 
-import hint
 import ./lanes { Lanes, Modulus }
 import ./matrix { Columns }
 import ./merge_order { Exceptions }

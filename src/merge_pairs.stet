@@ -255,8 +255,6 @@ simd fn complete<n, direction, choices, skipped>(
 ) {
   require opposite.size == to.size
 
-  hint.no_inline()
-
   // The two parts of each product are added up apart, and reduced only at the end.
   var highs = [lanes.zeros; choices], lows = [lanes.zeros; choices]
   rests = opposite[run.to..]

@@ -113,7 +113,7 @@ inline fn update<width, direction, choices>(
   }
 }
 
-// The loop is kept in a function of its own, where it has all the registers.
+// Makes a run's updates, and nothing more.
 simd fn Sweep.update<width, direction, choices>(
   self,
   step: Step,
@@ -122,7 +122,6 @@ simd fn Sweep.update<width, direction, choices>(
   from: [[F64; width]],
   edit to: [[F64; width]],
 ) {
-  hint.no_inline()
   update<width, direction, choices>(
     step,
     run,
