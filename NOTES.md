@@ -4,8 +4,13 @@
 - **May tasks be left over?** The spec speaks of a permanent and of a gift exchange, so a draw is
   taken to be one to one. A list with more tasks than people is refused, since in a gift exchange
   that means a misspelled name. One with fewer tasks than people simply has no draw.
-- **How many is "about two dozen"?** The time doubles with each person in a group, so the limit is
+- **How many is "about two dozen"?** The time can double with each person in a group, so the limit is
   on the group and not on the list. A group may have 32 people, and a list any number of groups.
+- **Must Ryser's sum visit every term?** The spec asks for that sum, with one small update per step,
+  modulo primes. I took that to allow skipping terms that are zero, letting subsets whose terms end
+  the same way share an update, and adding up terms exactly for a while before reducing them. I took
+  it to rule out other formulas, such as rook polynomials, which would probably count households
+  faster still, and in less memory.
 
 ## Rules that must always hold
 1. The total, and each pair's count, is the exact number of valid draws.

@@ -37,17 +37,29 @@ wrong command line or a file that can't be read, and 3 if output was lost.
 
 ## How it counts
 It splits the people into independent groups (`groups.stet`), bounds each group's count
-(`matrix.stet`) and takes enough 40-bit primes to exceed that (`primes.stet`). Under each prime it
-evaluates Ryser's alternating sum in Gray code order, on vectors and on all cores (`ryser.stet`).
-One more pass gives every pair's count at once (`ryser_pairs.stet`).
+(`matrix.stet`) and takes enough 42-bit primes to exceed that (`primes.stet`). It then evaluates
+Ryser's alternating sum under those primes, on vectors and on all cores, in one of three ways
+(`ryser.stet`):
+- **Merging,** if each person may draw nearly anyone, or very few. The columns are taken a few at a
+  time, and subsets whose terms will end the same way share one update (`merge.stet`).
+- **Walking,** for other lists. The subsets are taken in Gray code order, with an offset on each row
+  that makes nearly all the terms zero, and a sieve finds the rest (`walk.stet`).
+- **Plainly,** for a group of up to eight (`small_walk.stet`).
 
-The time doubles with each person in a group, and a group may have 32. On four cores with AVX-512:
+A group may have 32 people. These are typical times for a whole run, on four cores with AVX-512, of
+which starting the process takes 0.7 ms. `python3 bench/load.py out/draws` times the same lists.
 
-| People in a group | The total | Every pair too |
-|-|-|-|
-| 24 | 0.01 s | 0.05 s |
-| 28 | 0.3 s | 1.5 s |
-| 32 | 4 s | 25 s |
+| Each may draw | People | The total | Three pairs | `--all` | Memory for `--all` |
+|-|-|-|-|-|-|
+| all but their household and one other | 22 to 26 | 1.4 ms | 2.5 ms | 4 ms | 6 MB |
+| | 32 | 4 ms | 11 ms | 24 ms | 19 MB |
+| a scattered third to a half | 22 to 26 | 1.3 ms | 1.9 ms | 3 ms | 4 MB |
+| | 28 | 3 ms | 6 ms | 13 ms | 5 MB |
+| | 32 | 27 ms | 75 ms | 210 ms | 5 MB |
+
+The slowest lists are dense, but have too little structure to merge. At 32 people those take 0.1 s
+for the total and over 3 s for `--all`. A list that merges poorly can need over 50 MB, and more with
+more cores. Without AVX-512, a walk takes a little over twice as long.
 
 ## What's proved, checked and tested
 **Proved:**
@@ -55,15 +67,18 @@ The time doubles with each person in a group, and a group may have 32. On four c
 - The product of the primes that are chosen for a bound always exceeds it.
 - A number below that product is rebuilt exactly from its remainders. So if the remainders of a
   group's total are right, the total is right.
-- Given a pair's count and the total, the pair is classed as impossible just if its count is zero,
-  and as forced just if there's a draw and the pair is in all of them. Any other chance is right to
-  the nearest 0.01%, and is never rounded to 0% or 100%.
+- Given a pair's count in its group and the group's total, the pair is classed as impossible just if
+  its count is zero, and as forced just if there's a draw and the pair is in all of them. Any other
+  chance is right to the nearest 0.01%, and is never rounded to 0% or 100%.
 
-**Checked on every run that counts pairs,** which stops rather than print a wrong answer:
-- Within a group, each person's counts add up exactly to the group's total, and so do each task's.
-- A reduced fraction equals the pair's count over the total.
+**Checked as it runs,** which stops rather than print a wrong answer:
+- A group's total is rebuilt from as many remainders as its bound needs.
+- For each person who's asked about, their counts within their group add up exactly to its total.
+  If everyone in the group is asked about, as with `--all`, so do each task's.
+- A reduced fraction equals the pair's count in its group over the group's total.
 
-**Only tested:** that Ryser's sum gives the right remainders, which rests on its floating-point
-arithmetic being exact; the split into groups, and multiplying their counts together; reading the
-list; and the printed text. The tests compare these with a plain count by subsets on random lists,
-and with known counts for groups of up to 26 people (`test/large.sh`) and of 32 (`slow/largest.sh`).
+**Only tested:** that Ryser's sum gives the right remainders in each of the three ways, which for
+merging and walking rests on their floating-point arithmetic being exact; the split into groups, and
+multiplying their counts together; reading the list; and the printed text. The tests compare these
+with a plain count by subsets on random lists, merging with walking, and the built program with
+known counts for groups of up to 32 people (the scripts in `test/`, and `slow/scattered.sh`).

@@ -30,6 +30,6 @@ pub fn Method.add_up(self, asked: Size, under: [Prime]) -> List<Sums> {
   }
 }
 
-// The number of updates that take about as long as a walk. They also take memory, as a walk
-// doesn't.
+// The number of updates that take about as long as a walk. Merging needs memory for its states
+// too, so past 2^24 a list is walked however long that takes.
 fn merging_limit(size: Size) -> Int { min(2_000 + (1 << size) / 16, 1 << 24) }

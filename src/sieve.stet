@@ -120,6 +120,7 @@ fn sort_subsets(row: Columns, edit by_count: [Mask]) {
 inline fn places(factors: Factors, gained: Gains) -> [u16; max_size] {
   var found = [u16(0); max_size]
   for row in 0..max_size {
+    // However far a count is outside 0 to 9, no subset has it.
     missing = (-factors[row] - gained[row]).clamp(-1, mask_columns + margin)
     found[row] = u16(missing + i16(margin - 2 + row * masks_per_row))
   }
