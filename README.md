@@ -81,4 +81,4 @@ more cores. Without AVX-512, a walk takes a little over twice as long.
 merging and walking rests on their floating-point arithmetic being exact; the split into groups, and
 multiplying their counts together; reading the list; and the printed text. The tests compare these
 with a plain count by subsets on random lists, merging with walking, and the built program with
-known counts for groups of up to 32 people (the scripts in `test/`, and `slow/scattered.sh`).
+known counts for groups of up to 32 people (the scripts in `test/`).

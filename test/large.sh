@@ -3,24 +3,7 @@
 # formulas, or from a count that shares nothing with the program: by subsets, or at 32 people by
 # working out every term of the alternating sum.
 set -eu
-
-# Writes a list of $1 people to the file `list`, where person p may draw t if the condition $2 holds.
-make_list() {
-  awk -v n="$1" 'BEGIN {
-    for (p = 0; p < n; p++) {
-      line = ""
-      for (t = 0; t < n; t++) if ('"$2"') line = line (line == "" ? " " : ", ") "p" t
-      print "p" p ":" line
-    }
-  }' > list
-}
-
-expect_equal() {
-  [ "$1" = "$2" ] || { echo "expected '$2', but got '$1'"; exit 1; }
-}
-
-total() { sed -n 's/^Valid draws: //p' out; }
-pair_counts() { awk 'NR > 4 { print $3 }' out; }
+. "$(dirname "$0")/lists.sh"
 
 # Two dozen people who don't draw themselves: the derangements, with each pair in one 23rd.
 make_list 24 'p != t'
