@@ -1,5 +1,6 @@
 // The matrix of one group's allowed pairs, what it means to count its draws, and a bound on that
 // count.
+import ./ways
 
 // The work doubles with each person, and 32! is near the most that an i128 holds.
 pub const max_size = 32
@@ -39,21 +40,26 @@ pub fn Matrix.bit_rows(self) -> List<Columns> {
   })
 }
 
+// The numbers of the people, which are also those of the tasks.
+pub spec fn Matrix.numbers(self) -> [Int] { range_list(0, @rows.size) }
+
 // The number of valid draws, which is the matrix's permanent.
-pub spec fn Matrix.draws(self) -> Int { ways_to_draw(@rows, @rows.map(_ => true), 0) }
+pub spec fn Matrix.draws(self) -> Int { ways.count(@rows, @numbers(), @numbers()) }
 
-// The number of ways to give each row a different free task that it allows, if the first row's task
-// is `task` or a later one.
-pub spec fn ways_to_draw(rows: [List<Bool>], is_free: [Bool], task: Int) -> Int {
-  claim result >= 0
-  decreases (rows.size, is_free.size - task)
+// The number of valid draws that give the task to the person.
+pub spec fn Matrix.draws_with(self, person: Int, task: Int) -> Int {
+  ways.count_with(@rows, @numbers(), @numbers(), person, task)
+}
 
-  if rows.size == 0 { return 1 }
-  if not 0 <= task < min(is_free.size, rows[0].size) { return 0 }
+// No pair is in more draws than there are, so primes that cover the total cover each pair's count.
+pub proof fn the_total_bounds_each_pair(matrix: Matrix, person: Int) {
+  require 0 <= person < matrix.size()
+  claim every task in 0..matrix.size() { matrix.draws_with(person, task) <= matrix.draws() }
 
-  with_later_task = ways_to_draw(rows, is_free, task + 1)
-  if not (is_free[task] and rows[0][task]) { return with_later_task }
-  with_later_task + ways_to_draw(rows[1..], is_free.with_item_at(task, false), 0)
+  prove matrix.numbers()[person] == person
+  prove every task in 0..matrix.size() { matrix.draws_with(person, task) <= matrix.draws() } by {
+    ways.no_count_exceeds_the_total(matrix.rows, matrix.numbers(), matrix.numbers(), person, task)
+  }
 }
 
 // Returns a number that the count of draws can't exceed. Each person in turn has no more choices
@@ -69,7 +75,13 @@ pub fn Matrix.bound(self) -> Count {
     bound *= min(@rows[person].count(is_allowed => is_allowed), @size() - person)
   }
 
-  proof choices_bound_the_ways(@rows, @rows.map(_ => true), 0)
+  prove every person in 0..@size() {
+    choices_among(@rows, person, @numbers()) <= @rows[person].count(is_allowed => is_allowed)
+  } by {
+    choices_among_the_first(@rows, person, @size())
+  }
+
+  proof choices_bound_the_ways(@rows, 0, @numbers())
   bound
 }
 
@@ -80,26 +92,39 @@ spec fn product_of_choices(rows: [List<Bool>]) -> Int {
   product_of_choices(rows[1..]) * min(rows[0].count(is_allowed => is_allowed), rows.size)
 }
 
-// Each task that the first row could take adds at most the bound for the other rows.
-proof fn choices_bound_the_ways(rows: [List<Bool>], is_free: [Bool], task: Int) {
-  require is_free.count(free => free) == rows.size, 0 <= task <= is_free.size
-  require every row in rows { row.size == is_free.size }
-  claim if task == 0 {
-    ways_to_draw(rows, is_free, task) <= product_of_choices(rows)
+spec fn choices_among(rows: [List<Bool>], person: Int, tasks: [Int]) -> Int {
+  tasks.count(task => ways.allows(rows, person, task))
+}
+
+proof fn choices_among_the_first(rows: [List<Bool>], person: Int, count: Int) {
+  require 0 <= person < rows.size, 0 <= count <= rows[person].size
+  claim choices_among(rows, person, range_list(0, count))
+    == rows[person][..count].count(is_allowed => is_allowed)
+
+  if count > 0 { choices_among_the_first(rows, person, count - 1) }
+}
+
+// Each task that the first person could take adds at most the bound for those after them.
+proof fn choices_bound_the_ways(rows: [List<Bool>], first: Int, tasks: [Int]) {
+  require 0 <= first <= rows.size, tasks.size == rows.size - first, ways.has_no_repeats(tasks)
+  require every person in first..rows.size {
+    choices_among(rows, person, tasks) <= rows[person].count(is_allowed => is_allowed)
   }
 
-  claim if rows.size > 0 {
-    ways_to_draw(rows, is_free, task)
-      <= product_of_choices(rows[1..])
-        * min(rows[0][task..].count(is_allowed => is_allowed), is_free[task..].count(free => free))
-  }
+  claim ways.count(rows, range_list(first, rows.size), tasks) <= product_of_choices(rows[first..])
+  decreases rows.size - first
 
-  decreases (rows.size, is_free.size - task)
-
-  if rows.size > 0 and task < is_free.size {
-    choices_bound_the_ways(rows, is_free, task + 1)
-    if is_free[task] {
-      choices_bound_the_ways(rows[1..], is_free.with_item_at(task, false), 0)
+  if first < rows.size {
+    people = range_list(first, rows.size)
+    most = product_of_choices(rows[first + 1..])
+    prove people[1..] == range_list(first + 1, rows.size)
+    prove every task in tasks {
+      ways.count(rows, people[1..], ways.all_but(tasks, task)) <= most
+    } by {
+      ways.what_is_left(tasks, task)
+      choices_bound_the_ways(rows, first + 1, ways.all_but(tasks, task))
     }
+
+    ways.at_most_for_each_choice(rows, people, tasks, most)
   }
 }
