@@ -65,14 +65,13 @@ more cores. Without AVX-512, a walk takes a little over twice as long.
 **Proved:**
 - A group's bound is never below its true number of draws.
 - The product of the primes that are chosen for a bound always exceeds it.
-- A number below that product is rebuilt exactly from its remainders. So if the remainders of a
-  group's total are right, the total is right.
+- A number below that product is rebuilt exactly from its remainders. So if Ryser's sum gives the
+  right remainders, a group's total and each of its pairs' counts are exact.
 - Given a pair's count in its group and the group's total, the pair is classed as impossible just if
   its count is zero, and as forced just if there's a draw and the pair is in all of them. Any other
   chance is right to the nearest 0.01%, and is never rounded to 0% or 100%.
 
 **Checked as it runs,** which stops rather than print a wrong answer:
-- A group's total is rebuilt from as many remainders as its bound needs.
 - For each person who's asked about, their counts within their group add up exactly to its total.
   If everyone in the group is asked about, as with `--all`, so do each task's.
 - A reduced fraction equals the pair's count in its group over the group's total.

@@ -1,6 +1,6 @@
 // One group's exact counts, put together from their remainders under several primes.
-import ./matrix { Columns, Count, Matrix }
-import ./primes { Prime }
+import ./matrix { Count, Matrix, the_total_bounds_each_pair }
+import ./primes
 import ./ryser
 import ./sums { Sums }
 
@@ -18,11 +18,17 @@ pub fn count(matrix: Matrix, asked: [Size]) -> Counts {
     counts.size == matrix.size() and counts.sum() == result.total
   }
 
+  // If the remainders are right, so are the counts. None wraps around the primes' product.
+  claim if ryser.sums_were_right() {
+    result.total == matrix.draws() and every row, person in asked {
+      every task in 0..matrix.size() { result.pairs[row][task] == matrix.draws_with(person, task) }
+    }
+  }
+
   (total, sums) = add_up(matrix, asked)
-  pairs: List<List<Count>> = List.filled_by(asked.size, k => List.filled_by(matrix.size(), task => {
-    if not matrix.rows[asked[k]][task] { return 0 }
-    Count(primes.recombine(sums.map(under_prime => under_prime.pairs[k][task])))
-  }))
+  pairs = List.filled_by(asked.size, row => {
+    List.filled_by(matrix.size(), task => rebuild_pair(matrix, asked, row, task, sums))
+  })
 
   if not adds_up(pairs, total) {
     panic("each person's and each task's counts add up to the total")
@@ -31,42 +37,61 @@ pub fn count(matrix: Matrix, asked: [Size]) -> Counts {
   Counts { total, pairs }
 }
 
+// Whether these sums are right, and are under enough primes to tell any two possible counts apart.
+spec fn settle_counts(sums: [Sums], matrix: Matrix, asked: [Size]) -> Bool {
+  sums.size <= primes.all.size
+    and ryser.are_right(sums, matrix, asked, primes.all[..sums.size])
+    and matrix.draws() < primes.product(primes.all[..sums.size])
+}
+
 // Returns the total, and the sums under enough primes for any pair's count.
 fn add_up(matrix: Matrix, asked: [Size]) -> (Count, List<Sums>) {
-  method = ryser.choose_method(asked_first(matrix.bit_rows(), asked))
+  claim if ryser.sums_were_right() {
+    result.0 == matrix.draws() and settle_counts(result.1, matrix, asked)
+  }
+
+  counter = ryser.Counter(matrix, asked)
   under = primes.enough_for(matrix.bound())
 
   // The total bounds each pair's count too, and is often a hundredth of the matrix's bound. Where
   // that may spare merging a whole pass, it's worth finding the total first.
   may_spare_a_pass = under.size == 3 and primes.enough_for(matrix.bound() / 128).size < 3
-  if method is :merged(_) and may_spare_a_pass and not asked.is_empty() {
-    total = rebuild(matrix, remainders_of_total(method.add_up(0, under)))
-    return (total, method.add_up(asked.size, primes.enough_for(total)))
+  if counter.method is :merged(_) and may_spare_a_pass and not asked.is_empty() {
+    total = rebuild_total(matrix, [], counter.add_up(0, under))
+    return (total, counter.add_up(asked.size, primes.enough_for(total)))
   }
 
-  sums = method.add_up(asked.size, under)
-  (rebuild(matrix, remainders_of_total(sums)), sums)
+  sums = counter.add_up(asked.size, under)
+  (rebuild_total(matrix, asked, sums), sums)
 }
 
-fn remainders_of_total(sums: [Sums]) -> List<Int> {
-  List.filled_by(sums.size, k => sums[k].total.floor_mod(primes.all[k]))
-}
+fn rebuild_total(matrix: Matrix, asked: [Size], sums: [Sums]) -> Count {
+  claim if settle_counts(sums, matrix, asked) { result == matrix.draws() }
 
-fn asked_first(rows: [Columns], asked: [Size]) -> List<Columns> {
-  var ordered = asked.map(person => rows[person])
-  for person, row in rows {
-    if not asked.has(person) { ordered.push(row) }
+  remainders = sums.map(under_prime => under_prime.total)
+  prove if settle_counts(sums, matrix, asked) {
+    primes.recombine(remainders) == matrix.draws()
+  } by {
+    primes.comes_back(remainders, matrix.draws())
   }
 
-  ordered
+  primes.recombine(remainders)
 }
 
-// Returns the count, given its remainder under as many primes as it could need.
-fn rebuild(matrix: Matrix, remainders: [Int]) -> Count {
-  require remainders.size == primes.enough_for(matrix.bound()).size
+fn rebuild_pair(matrix: Matrix, asked: [Size], row: Size, task: Size, sums: [Sums]) -> Count {
+  require row < asked.size, asked[row] < matrix.size(), task < matrix.size()
+  claim if settle_counts(sums, matrix, asked) { result == matrix.draws_with(asked[row], task) }
 
-  // If the remainders are right, so is the count. It never wraps around the primes' product.
-  claim if primes.are_remainders_of(remainders, matrix.draws()) { result == matrix.draws() }
+  if not matrix.rows[asked[row]][task] { return 0 }
+
+  remainders = sums.map(under_prime => under_prime.pairs[row][task])
+  prove if settle_counts(sums, matrix, asked) {
+    primes.recombine(remainders) == matrix.draws_with(asked[row], task)
+  } by {
+    the_total_bounds_each_pair(matrix, asked[row])
+    prove matrix.numbers()[task] == task
+    primes.comes_back(remainders, matrix.draws_with(asked[row], task))
+  }
 
   primes.recombine(remainders)
 }

@@ -1,7 +1,5 @@
 import random
-import ./plain { Sample, rows_where }
-
-fn everyone(size: Size) -> List<Size> { List.filled_by(size, person => Size(person)) }
+import ./plain { Sample, everyone, rows_where }
 
 test "the total and each asked person's counts are the plain ones" (sample: Sample, left_out: u8) {
   rows = sample.rows()
@@ -28,8 +26,8 @@ test "counts that need two primes are rebuilt" {
 
 test "the largest count is rebuilt from three primes" {
   everything = Matrix { rows: rows_where(matrix.max_size, (_, _) => true) }
-  remainders = primes.all.map(prime => Int(matrix.max_count % prime))
-  expect rebuild(everything, remainders) == matrix.max_count
+  sums = primes.all.map(prime => Sums { total: Int(matrix.max_count % prime), pairs: [] })
+  expect rebuild_total(everything, [], sums) == matrix.max_count
 }
 
 test "the check rejects counts that are off for a person, or for a task" {

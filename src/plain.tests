@@ -35,6 +35,8 @@ pub fn rows_where(size: Size, is_allowed: fn(Int, Int) -> Bool) -> List<List<Boo
   List.filled_by(size, person => List.filled_by(size, task => is_allowed(person, task)))
 }
 
+pub fn everyone(size: Size) -> List<Size> { List.filled_by(size, person => Size(person)) }
+
 pub fn allowed_tasks(rows: [List<Bool>]) -> List<List<Size>> {
   rows.map(row => List.filled_by(row.size, task => Size(task)).filter(task => row[task]))
 }

@@ -35,9 +35,10 @@ pub fn enough_for(bound: Count) -> List<Prime> {
   copy all[..used]
 }
 
-// Whether these are the remainders of `number` under the first primes.
+// Whether these leave the same remainders as `number` under the first primes.
 pub spec fn are_remainders_of(remainders: [Int], number: Int) -> Bool {
-  remainders.size <= all.size and every k in 0..remainders.size { remainders[k] == number % all[k] }
+  remainders.size <= all.size
+    and every k in 0..remainders.size { remainders[k].floor_mod(all[k]) == number % all[k] }
 }
 
 // Returns the one number below the product of the first primes that leaves these remainders. This
@@ -66,12 +67,21 @@ pub fn recombine(remainders: [Int]) -> i128 {
       if number >= 0 { one_more_prime(number, covered, all[k], inverses[k]) }
     }
 
-    gap = (remainder - known).floor_mod(all[k])
+    gap = (remainder.floor_mod(all[k]) - known).floor_mod(all[k])
     known += gap * inverses[k] % all[k] * covered
     covered *= all[k]
   }
 
   known
+}
+
+// The claim above, for a number that only a proof knows.
+pub proof fn comes_back(remainders: [Int], number: Int) {
+  require are_remainders_of(remainders, number), 0 <= number < product(all[..remainders.size])
+  claim recombine(remainders) == number
+
+  prove product(all[..remainders.size]) < 1 << 127 by { cases remainders.size }
+  prove are_remainders_of(remainders, i128(number))
 }
 
 // Whether a step of Garner's method takes the remainder under `covered` to that under one more

@@ -5,29 +5,79 @@
 // a small group (small_walk.stet), and there are two ways to do less:
 // - If rows allow nearly all the columns, or very few, most subsets can be merged (merge.stet).
 // - Otherwise nearly all the terms can be made zero, and skipped (walk.stet).
-import ./matrix { Columns }
+import ./matrix { Columns, Matrix }
 import ./merge
 import ./primes { Prime }
 import ./small_walk
 import ./sums { Sums }
 import ./walk
+import ./ways
+
+// A matrix that's ready to be summed, with the rows of the people who are asked about first.
+pub type Counter {
+  pub readonly matrix: ProofOnly<Matrix>,
+  pub readonly asked: ProofOnly<List<Size>>,
+  pub readonly method: Method,
+}
 
 pub type Method = small(rows: List<Columns>) | merged(merge.Plan) | walked(rows: List<Columns>)
 
-pub fn choose_method(rows: [Columns]) -> Method {
+pub fn Counter.new(matrix: Matrix, asked: [Size]) -> Counter {
+  claim result.matrix == matrix and result.asked == asked
+
+  method = choose_method(asked_first(matrix.bit_rows(), asked))
+  Counter { matrix: proof_only(matrix), asked: proof_only(asked), method }
+}
+
+// Returns the sums under each prime, with the pairs of the first `people` who are asked about.
+pub fn Counter.add_up(self, people: Size, under: [Prime]) -> List<Sums> {
+  match @method {
+    :small(rows) => List.filled(under.size, small_walk.add_up(rows, people))
+    :merged(plan) => plan.add_up(people, under)
+    :walked(rows) => walk.add_up(rows, people, under)
+  }
+}
+
+// Whether each call of `add_up` so far has given the true counts' remainders. That's only tested,
+// so it's the condition of every claim that a count is exact.
+pub spec fn sums_were_right() -> Bool {
+  every Counter.add_up(counter, people, under) returned found {
+    people <= counter.asked.size
+      and are_right(found, counter.matrix, counter.asked[..people], under)
+  }
+}
+
+pub spec fn are_right(found: [Sums], matrix: Matrix, people: [Size], under: [Prime]) -> Bool {
+  found.size == under.size
+    and every k in 0..under.size { is_right(found[k], matrix, people, under[k]) }
+}
+
+pub spec fn is_right(found: Sums, matrix: Matrix, people: [Size], prime: Prime) -> Bool {
+  found.total.floor_mod(prime) == matrix.draws() % prime
+    and found.pairs.size == people.size
+    and every row in 0..people.size {
+      every task in 0..matrix.rows.size {
+        if ways.allows(matrix.rows, people[row], task) {
+          found.pairs[row][task].floor_mod(prime) == matrix.draws_with(people[row], task) % prime
+        }
+      }
+    }
+}
+
+fn asked_first(rows: [Columns], asked: [Size]) -> List<Columns> {
+  var ordered = asked.map(person => rows[person])
+  for person, row in rows {
+    if not asked.has(person) { ordered.push(row) }
+  }
+
+  ordered
+}
+
+fn choose_method(rows: [Columns]) -> Method {
   if rows.size <= small_walk.max_size { return :small(rows) }
 
   plan = merge.plan(rows, merging_limit(rows.size)) else return :walked(rows)
   :merged(plan)
-}
-
-// Returns the sums under each prime, with the pairs of the first `asked` rows.
-pub fn Method.add_up(self, asked: Size, under: [Prime]) -> List<Sums> {
-  match self {
-    :small(rows) => List.filled(under.size, small_walk.add_up(rows, asked))
-    :merged(plan) => plan.add_up(asked, under)
-    :walked(rows) => walk.add_up(rows, asked, under)
-  }
 }
 
 // The number of updates that take about as long as a walk. Merging needs memory for its states
