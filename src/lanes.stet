@@ -55,8 +55,8 @@ pub inline fn split_product<bits>(a: F64, b: F64) -> (F64, F64) {
 }
 
 // Reduces numbers under a prime, to remainders that may be negative. Each 2^42 in a number is worth
-// only what the prime falls short of that, so a remainder's size is at most 2^41 + 17, plus 33 for
-// each 2^42.
+// only what the prime falls short of that, which may be negative, so a remainder's size is at most
+// 2^41 + 17, plus 33 for each 2^42.
 pub type Modulus { shortfall: F64 }  // As a share of 2^42.
 
 pub fn Modulus.new(prime: Prime) -> Modulus {

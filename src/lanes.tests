@@ -1,3 +1,5 @@
+import ./plain
+
 type Factor = Int where -(1 << 44) <= it <= 1 << 44
 type Exact = Int where -(1 << 53) <= it <= 1 << 53
 
@@ -15,11 +17,11 @@ fn check_product(a: Factor, b: Factor, prime: Prime) {
 }
 
 test "a product is exact under each prime" (a: Factor, b: Factor) {
-  for prime in primes.all { check_product(a, b, prime) }
+  for prime in plain.every_prime { check_product(a, b, prime) }
 }
 
 test "a product is exact for the largest factors, and where rounding is closest" {
-  prime = each(primes.all)
+  prime = each(plain.every_prime)
   edges = [1, prime / 2, prime / 2 + 1, prime - 1, prime, 1 << 41, (1 << 44) - 1, 1 << 44]
   for a in edges {
     for b in edges {
@@ -30,7 +32,7 @@ test "a product is exact for the largest factors, and where rounding is closest"
 }
 
 test "reducing keeps the remainder" (number: Exact) {
-  for prime in primes.all {
+  for prime in plain.every_prime {
     var values = [F64(number); width]
     Modulus(prime).reduce(edit values)
     expect_reduced(values, number, prime)

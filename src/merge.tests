@@ -13,6 +13,15 @@ test "merging gives the plain counts" (sample: Sample, wanted: u8) {
   plain.expect_remainders(sample.rows(), asked, under, plan_for(sample.rows()).add_up(asked, under))
 }
 
+test "it does so under the spare prime, by itself or after the others" (sample: Sample) {
+  rows = sample.rows()
+  (asked, under) = (sample.size, [primes.spare])
+  plain.expect_remainders(rows, asked, under, plan_for(rows).add_up(asked, under))
+
+  with_others = primes.all[..sample.seed % 4] + under
+  plain.expect_remainders(rows, 0, with_others, plan_for(rows).add_up(0, with_others))
+}
+
 fn expect_same_as_walk(found: Plan) {
   walked = walk.add_up(found.rows, found.rows.size, primes.all)
   totals = found.add_up(0, primes.all)

@@ -25,6 +25,8 @@ pub fn count(matrix: Matrix, asked: [Size]) -> Counts {
     }
   }
 
+  if asked.is_empty() { return Counts { total: count_total(matrix), pairs: [] } }
+
   (total, sums) = add_up(matrix, asked)
   pairs = List.filled_by(asked.size, row => {
     List.filled_by(matrix.size(), task => rebuild_pair(matrix, asked, row, task, sums))
@@ -35,6 +37,23 @@ pub fn count(matrix: Matrix, asked: [Size]) -> Counts {
   }
 
   Counts { total, pairs }
+}
+
+// With no pairs to add up to it, a total is checked by one more remainder. Floats that had lost a
+// bit would do so differently under each prime, and pass about once in 2^42 times.
+fn count_total(matrix: Matrix) -> Count {
+  claim if ryser.sums_were_right() { result == matrix.draws() }
+  claim any ryser.Counter.add_up(_, _, summed_under) returned found {
+    summed_under.last() == primes.spare
+      and found.last() is some(spare)
+      and (result - spare.total) % primes.spare == 0
+  }
+
+  var sums = ryser.Counter(matrix, []).add_up(0, primes.enough_for(matrix.bound()) + [primes.spare])
+  spare = sums.pop() else panic("there's a sum for each prime")
+  total = rebuild_total(matrix, [], sums)
+  if not primes.spare_confirms(spare.total, total) { panic("the spare prime confirms the total") }
+  total
 }
 
 // Whether these sums are right, and are under enough primes to tell any two possible counts apart.
@@ -56,7 +75,7 @@ fn add_up(matrix: Matrix, asked: [Size]) -> (Count, List<Sums>) {
   // The total bounds each pair's count too, and is often a hundredth of the matrix's bound. Where
   // that may spare merging a whole pass, it's worth finding the total first.
   may_spare_a_pass = under.size == 3 and primes.enough_for(matrix.bound() / 128).size < 3
-  if counter.method is :merged(_) and may_spare_a_pass and not asked.is_empty() {
+  if counter.method is :merged(_) and may_spare_a_pass {
     total = rebuild_total(matrix, [], counter.add_up(0, under))
     return (total, counter.add_up(asked.size, primes.enough_for(total)))
   }

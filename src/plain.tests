@@ -53,6 +53,8 @@ pub fn Sample.rows(self) -> List<List<Bool>> {
 expect count_draws(rows_where(5, (_, _) => true)) == 120
 expect count_draws(rows_where(5, (person, task) => person != task)) == 44
 
+pub const every_prime: List<Prime> = primes.all + [primes.spare]
+
 // Checks the sums under each prime, for the total and for the first `asked` rows' allowed pairs.
 pub fn expect_remainders(rows: [List<Bool>], asked: Size, under: [Prime], found: [Sums]) {
   total = count_draws(rows)

@@ -1,12 +1,17 @@
 // The primes that counting is done under, and the way back from remainders to the whole number.
 import ./matrix { Count }
 
-// Each prime is just below 2^42, which makes it quick to reduce by. That leaves room in a float's
+// Each prime is very near 2^42, which makes it quick to reduce by. That leaves room in a float's
 // 53 bits to add up a thousand remainders, and two such primes cover the 25! draws of 25 people.
 pub const bits = 42
-pub type Prime = Int where (1 << bits) - 33 <= it < 1 << bits
+pub const max_gap = 33
+pub type Prime = Int where (1 << bits) - max_gap <= it <= (1 << bits) + max_gap
 
 pub const all: [Prime; 3] = [4_398_046_511_093, 4_398_046_511_087, 4_398_046_511_071]
+
+// No count is rebuilt from this one, so it can check a count that was. It's above 2^42, since the
+// next prime below the others is too far off for the floats to stay exact.
+pub const spare: Prime = 4_398_046_511_119
 
 // For each prime, the inverse under it of the product of the primes before it.
 const inverses = [1, 733_007_751_848, 1_611_784_090_705]
@@ -33,6 +38,13 @@ pub fn enough_for(bound: Count) -> List<Prime> {
   }
 
   copy all[..used]
+}
+
+// Whether the count has the same remainder as this sum under the spare prime.
+pub fn spare_confirms(sum: Int, count: Count) -> Bool {
+  claim result == ((count - sum) % spare == 0)
+
+  count % spare == sum.floor_mod(spare)
 }
 
 // Whether these leave the same remainders as `number` under the first primes.

@@ -1,5 +1,7 @@
+import ./plain
+
 test "each modulus is prime" {
-  prime = each(all)
+  prime = each(plain.every_prime)
   for divisor in 2..=prime.isqrt() { expect prime % divisor != 0 }
 }
 
@@ -18,4 +20,16 @@ test "two primes cover 25 people" {
 
 test "a count comes back from its remainders" (count: Count) {
   expect recombine(enough_for(count).map(prime => Int(count % prime))) == count
+}
+
+test "the spare prime confirms a count, and not one that's rebuilt from a wrong remainder" (
+  count: Count,
+  slip: u32,
+) {
+  var remainders = all.map(prime => Int(count % prime))
+  under_spare = Int(count % spare) - each(0, spare)
+  expect spare_confirms(under_spare, recombine(remainders))
+
+  remainders[each(0..all.size)] += Int(slip) + 1
+  expect Count.of(recombine(remainders)).map(wrong => spare_confirms(under_spare, wrong)) != true
 }

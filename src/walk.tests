@@ -3,8 +3,8 @@ import ./matrix { Matrix }
 import ./plain { Sample, rows_where }
 
 fn check_sums(rows: List<List<Bool>>, asked: Size) {
-  found = add_up(Matrix { rows }.bit_rows(), asked, primes.all)
-  plain.expect_remainders(rows, asked, primes.all, found)
+  found = add_up(Matrix { rows }.bit_rows(), asked, plain.every_prime)
+  plain.expect_remainders(rows, asked, plain.every_prime, found)
 }
 
 test "the alternating sum gives the plain counts" (sample: Sample, asked: u8) {
