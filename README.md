@@ -72,8 +72,9 @@ more cores. Without AVX-512, a walk takes a little over twice as long.
   chance is right to the nearest 0.01%, and is never rounded to 0% or 100%.
 
 **Checked as it runs,** which stops rather than print a wrong answer:
-- For each person who's asked about, their counts within their group add up exactly to its total.
-  If everyone in the group is asked about, as with `--all`, so do each task's.
+- For each pair that's asked about, its person's counts within their group add up to the group's
+  total, and so do its task's.
+- A group's total that has no pairs to add up to it is confirmed under a spare prime.
 - A reduced fraction equals the pair's count in its group over the group's total.
 
 **Only tested:** that Ryser's sum gives the right remainders in each of the three ways, which for

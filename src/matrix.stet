@@ -10,11 +10,18 @@ pub const max_count: i128 = 263_130_836_933_693_530_167_218_012_160_000_000
 
 pub type Count = i128 where 0 <= it <= max_count
 
+pub data Pair { person: Size, task: Size }
+
 // `rows[person][task]` says whether that pair is allowed.
 pub data Matrix { rows: List<List<Bool>> }
   where rows.size <= max_size, every row in rows { row.size == rows.size }
 
 pub fn Matrix.size(self) -> Size { @rows.size }
+
+// Returns the same pairs, with the tasks choosing the people.
+pub fn Matrix.transposed(self) -> Matrix {
+  Matrix { rows: List.filled_by(@size(), task => @rows.map(row => row[task])) }
+}
 
 // A set of columns, with a bit for each.
 pub type Columns = u32

@@ -1,42 +1,87 @@
 // One group's exact counts, put together from their remainders under several primes.
-import ./matrix { Count, Matrix, the_total_bounds_each_pair }
+import ./matrix { Count, Matrix, Pair, the_total_bounds_each_pair }
 import ./primes
 import ./ryser
 import ./sums { Sums }
 
-// `pairs[k][task]` is the number of draws that give the task to the kth person who was asked about.
-pub data Counts { total: Count, pairs: List<List<Count>> }
+// `pairs` has the number of draws that have each of the pairs that were asked about.
+pub data Counts { total: Count, pairs: List<Count> }
 
-// Counts the valid draws, and all the pairs of the people who are asked about.
-pub fn count(matrix: Matrix, asked: [Size]) -> Counts {
-  require every person in asked {
-    person < matrix.size() and asked.count(other => other == person) == 1
+pub spec fn Counts.are_exact(self, matrix: Matrix, wanted: [Pair]) -> Bool {
+  @total == matrix.draws()
+    and @pairs.size == wanted.size
+    and every k, pair in wanted { @pairs[k] == matrix.draws_with(pair.person, pair.task) }
+}
+
+// Counts the valid draws, and those that have each of the pairs.
+pub fn count(matrix: Matrix, wanted: [Pair]) -> Counts {
+  require every pair in wanted { pair.person < matrix.size() and pair.task < matrix.size() }
+
+  // If the remainders are right, so are the counts. None wraps around the primes' product.
+  claim if ryser.sums_were_right() { result.are_exact(matrix, wanted) }
+
+  // No pair's count is given out until its task's counts have been added up too.
+  claim wanted.is_empty()
+    or (any tasks_add_up(checked) returned true {
+      checked.rows.size == matrix.size() and checked.total == result.total
+    })
+    or recount_agrees(result, wanted, _, _) returned true
+
+  if wanted.is_empty() { return Counts { total: count_total(matrix), pairs: [] } }
+
+  // A task's counts take everyone's. If a walk is asked for few pairs, a recount from the tasks'
+  // side is far quicker. It isn't for a list that merges, whose tasks' side may not.
+  people = Set.of(wanted.map(pair => pair.person)).keys()
+  tasks = Set.of(wanted.map(pair => pair.task)).keys()
+  counter = ryser.Counter(matrix, people)
+  needs_recount = counter.method is :walked(_) and 2 * (people.size + tasks.size) <= matrix.size()
+  asked = counter.order[..if needs_recount { people.size } else { matrix.size() }]
+
+  table = count_people(matrix, counter, asked.size)
+  counts = Counts {
+    total: table.total,
+    pairs: wanted.map(pair => {
+      table.rows[asked.find(pair.person) else panic("each pair's person was counted")][pair.task]
+    }),
   }
 
-  claim result.pairs.size == asked.size
-  claim every counts in result.pairs {
+  is_confirmed = if needs_recount {
+    recount_agrees(counts, wanted, tasks, recount(matrix, tasks))
+  } else {
+    tasks_add_up(table)
+  }
+
+  if not is_confirmed { panic("each task's counts add up to the total") }
+  counts
+}
+
+// `rows[k][task]` is the number of draws that give the task to the kth person who was counted.
+type Table { total: Count, rows: List<List<Count>> }
+
+// Counts all the pairs of the first `people` in the counter's order.
+fn count_people(matrix: Matrix, counter: ryser.Counter, people: Size) -> Table {
+  require people <= counter.order.size
+  proved require counter.matrix == matrix
+  claim result.rows.size == people
+  claim every counts in result.rows {
     counts.size == matrix.size() and counts.sum() == result.total
   }
 
-  // If the remainders are right, so are the counts. None wraps around the primes' product.
   claim if ryser.sums_were_right() {
-    result.total == matrix.draws() and every row, person in asked {
-      every task in 0..matrix.size() { result.pairs[row][task] == matrix.draws_with(person, task) }
+    result.total == matrix.draws() and every row, person in counter.order[..people] {
+      every task in 0..matrix.size() { result.rows[row][task] == matrix.draws_with(person, task) }
     }
   }
 
-  if asked.is_empty() { return Counts { total: count_total(matrix), pairs: [] } }
-
-  (total, sums) = add_up(matrix, asked)
-  pairs = List.filled_by(asked.size, row => {
+  asked = counter.order[..people]
+  (total, sums) = add_up(matrix, counter, people)
+  rows = List.filled_by(people, row => {
     List.filled_by(matrix.size(), task => rebuild_pair(matrix, asked, row, task, sums))
   })
 
-  if not adds_up(pairs, total) {
-    panic("each person's and each task's counts add up to the total")
-  }
-
-  Counts { total, pairs }
+  table = Table { total, rows }
+  if not people_add_up(table) { panic("each person's counts add up to the total") }
+  table
 }
 
 // With no pairs to add up to it, a total is checked by one more remainder. Floats that had lost a
@@ -64,12 +109,13 @@ spec fn settle_counts(sums: [Sums], matrix: Matrix, asked: [Size]) -> Bool {
 }
 
 // Returns the total, and the sums under enough primes for any pair's count.
-fn add_up(matrix: Matrix, asked: [Size]) -> (Count, List<Sums>) {
+fn add_up(matrix: Matrix, counter: ryser.Counter, people: Size) -> (Count, List<Sums>) {
+  require people <= counter.order.size
+  proved require counter.matrix == matrix
   claim if ryser.sums_were_right() {
-    result.0 == matrix.draws() and settle_counts(result.1, matrix, asked)
+    result.0 == matrix.draws() and settle_counts(result.1, matrix, counter.order[..people])
   }
 
-  counter = ryser.Counter(matrix, asked)
   under = primes.enough_for(matrix.bound())
 
   // The total bounds each pair's count too, and is often a hundredth of the matrix's bound. Where
@@ -77,11 +123,11 @@ fn add_up(matrix: Matrix, asked: [Size]) -> (Count, List<Sums>) {
   may_spare_a_pass = under.size == 3 and primes.enough_for(matrix.bound() / 128).size < 3
   if counter.method is :merged(_) and may_spare_a_pass {
     total = rebuild_total(matrix, [], counter.add_up(0, under))
-    return (total, counter.add_up(asked.size, primes.enough_for(total)))
+    return (total, counter.add_up(people, primes.enough_for(total)))
   }
 
-  sums = counter.add_up(asked.size, under)
-  (rebuild_total(matrix, asked, sums), sums)
+  sums = counter.add_up(people, under)
+  (rebuild_total(matrix, counter.order[..people], sums), sums)
 }
 
 fn rebuild_total(matrix: Matrix, asked: [Size], sums: [Sums]) -> Count {
@@ -115,12 +161,39 @@ fn rebuild_pair(matrix: Matrix, asked: [Size], row: Size, task: Size, sums: [Sum
   primes.recombine(remainders)
 }
 
-// In each draw a person has one task, and a task has one person, though that takes everyone's
-// counts to see. The total comes from a sum of its own, so this would catch a slip in either.
-fn adds_up(pairs: [List<Count>], total: Count) -> Bool {
-  if not pairs.all(counts => counts.sum() == total) { return false }
-  if pairs.any(counts => counts.size > pairs.size) { return true }
+// In each draw a person has one task. The total comes from a sum of its own, so this would catch a
+// slip in either.
+fn people_add_up(table: Table) -> Bool { table.rows.all(counts => counts.sum() == table.total) }
 
-  task_totals = List.filled_by(pairs.size, task => pairs.map(counts => counts[task]).sum())
-  task_totals.all(sum => sum == total)
+// In each draw a task has one person. This takes a table of everyone's counts.
+fn tasks_add_up(table: Table) -> Bool {
+  every task in 0..table.rows.size { table.rows.map(counts => counts[task]).sum() == table.total }
+}
+
+// Counts again under the spare prime, with these tasks choosing the people. That's another sum, of
+// other terms. `pairs[k][person]` is then the count of the person with the kth task.
+fn recount(matrix: Matrix, tasks: [Size]) -> Sums {
+  var found = ryser.Counter(matrix.transposed(), tasks).add_up(tasks.size, [primes.spare])[0]
+  for k, task in tasks {
+    for person, edit sum in found.pairs[k] {
+      sum = if person < matrix.size() and matrix.rows[person][task] {
+        sum % primes.spare
+      } else {
+        0
+      }
+    }
+  }
+
+  found
+}
+
+// A recount has to give the same total, the same count for each pair, and counts for each of its
+// tasks that add up to the total.
+fn recount_agrees(counts: Counts, wanted: [Pair], tasks: [Size], again: Sums) -> Bool {
+  primes.spare_confirms(again.total, counts.total)
+    and again.pairs.all(sums => primes.spare_confirms(sums.sum(), counts.total))
+    and every k, pair in wanted {
+      tasks.find(pair.task) is some(row)
+        and primes.spare_confirms(again.pairs[row][pair.person], counts.pairs[k])
+    }
 }

@@ -1,23 +1,39 @@
 import random
 import ./plain { Sample, everyone, rows_where }
 
+fn table_for(matrix: Matrix, asked: [Size]) -> Table {
+  count_people(matrix, ryser.Counter(matrix, asked), asked.size)
+}
+
 test "the total and each asked person's counts are the plain ones" (sample: Sample, left_out: u8) {
   rows = sample.rows()
   asked = everyone(rows.size).reversed().filter(person => not matrix.has(left_out, person))
-  counted = count(Matrix { rows }, asked)
+  counted = table_for(Matrix { rows }, asked)
   expect counted.total == plain.count_draws(rows)
-  expect counted.pairs == asked.map(person => {
+  expect counted.rows == asked.map(person => {
     List.filled_by(rows.size, task => Count(plain.count_pair_draws(rows, person, task)))
   })
+}
+
+test "any pairs get the plain counts, however few or many" (sample: Sample, picks: List<(u8, u8)>) {
+  rows = sample.rows()
+  if rows.is_empty() { return }
+
+  pairs = picks.map(((person, task)) => Pair { person: person % rows.size, task: task % rows.size })
+  wanted = pairs.first_items(each(0, 1, 2, 12))
+  expect count(Matrix { rows }, wanted) == Counts {
+    total: plain.count_draws(rows),
+    pairs: wanted.map(pair => Count(plain.count_pair_draws(rows, pair.person, pair.task))),
+  }
 }
 
 test "counts that need two primes are rebuilt" {
   // The derangements of 17, of which each pair is in one 16th.
   matrix = Matrix { rows: rows_where(17, (person, task) => person != task) }
-  counted = count(matrix, everyone(17))
+  counted = table_for(matrix, everyone(17))
   expect counted.total == 130_850_092_279_664
 
-  for person, counts in counted.pairs {
+  for person, counts in counted.rows {
     for task, draws in counts {
       expect draws == if person == task { 0 } else { 8_178_130_767_479 }
     }
@@ -30,11 +46,31 @@ test "the largest count is rebuilt from three primes" {
   expect rebuild_total(everything, [], sums) == matrix.max_count
 }
 
-test "the check rejects counts that are off for a person, or for a task" {
-  expect adds_up([[1, 2], [2, 1]], 3)
-  expect not adds_up([[1, 1], [2, 2]], 3)
-  expect not adds_up([[1, 2], [1, 2]], 3)
-  expect adds_up([[1, 2]], 3) and not adds_up([[2, 2]], 3)
+test "the checks reject counts that are off for a person, or for a task" {
+  expect people_add_up(Table { total: 3, rows: [[1, 2], [2, 1]] })
+  expect not people_add_up(Table { total: 3, rows: [[1, 1], [2, 2]] })
+  expect people_add_up(Table { total: 3, rows: [[1, 2]] })
+  expect not people_add_up(Table { total: 3, rows: [[2, 2]] })
+  expect tasks_add_up(Table { total: 3, rows: [[1, 2], [2, 1]] })
+  expect not tasks_add_up(Table { total: 3, rows: [[1, 2], [1, 2]] })
+}
+
+test "a recount rejects a wrong total, draws that moved between pairs, and a task that's off" {
+  matrix = Matrix { rows: plain.households(each(12, 20), 2) }
+  tasks = plain.allowed_tasks(matrix.rows)[0].first_items(2)
+  wanted = tasks.map(task => Pair { person: 0, task })
+  right = count(matrix, wanted)
+  again = recount(matrix, tasks)
+  expect recount_agrees(right, wanted, tasks, again)
+  expect not recount_agrees(right, wanted, tasks, Sums { ..again, total: again.total + 1 })
+
+  // The person's counts would still add up.
+  moved = Counts { ..right, pairs: [right.pairs[0] + 1, right.pairs[1] - 1] }
+  expect not recount_agrees(moved, wanted, tasks, again)
+
+  var off = copy again
+  off.pairs[1][5] += 1
+  expect not recount_agrees(right, wanted, tasks, off)
 }
 
 test "pairs take as many primes as the total needs, if that's found first" {
@@ -43,10 +79,10 @@ test "pairs take as many primes as the total needs, if that's found first" {
     rows_where(26, (person, task) => person != task),
     rows_where(26, (person, task) => person / 5 != task / 5),
   )
-  (total, sums) = add_up(Matrix { rows }, [0])
+  (total, sums) = add_up(Matrix { rows }, ryser.Counter(Matrix { rows }, [0]), 1)
   expect primes.enough_for(Matrix { rows }.bound()).size == 3
   expect sums.size == if rows[0][1] { 3 } else { 2 }
-  expect count(Matrix { rows }, [0]).pairs[0].sum() == total
+  expect table_for(Matrix { rows }, [0]).rows[0].sum() == total
 }
 
 test "gift exchanges that are too large for the small walk get the plain counts" (
@@ -63,7 +99,17 @@ test "gift exchanges that are too large for the small walk get the plain counts"
   }
 
   person = rng.below(size)
-  counted = count(Matrix { rows }, [person])
+  counted = count(Matrix { rows }, everyone(size).map(task => Pair { person, task }))
   expect counted.total == plain.count_draws(rows)
-  for task, draws in counted.pairs[0] { expect draws == plain.count_pair_draws(rows, person, task) }
+  for task, draws in counted.pairs { expect draws == plain.count_pair_draws(rows, person, task) }
+}
+
+test "a few pairs of a list that's walked get the plain counts, and pass their recount" {
+  var rng = random.new(each(0..3))
+  rows = rows_where(14, (_, _) => rng.below(2) == 0)
+  expect ryser.Counter(Matrix { rows }, []).method is :walked(_)
+
+  wanted = [(13, 2), (4, 2), (13, 9), (4, 2)].map(((person, task)) => Pair { person, task })
+  expect count(Matrix { rows }, wanted).pairs
+    == wanted.map(pair => Count(plain.count_pair_draws(rows, pair.person, pair.task)))
 }

@@ -1,11 +1,11 @@
 // The words that the organizer reads.
 import big { Nat }
 import unicode
-import ./matrix { Count }
+import ./matrix { Count, Pair }
 import ./odds { Chance }
 import ./requests { UnknownName }
 import ./roster { ListError, Names, Roster }
-import ./tally { GroupTooLarge, Pair, Share, Tally }
+import ./tally { GroupTooLarge, Share, Tally }
 
 pub fn summary(roster: Roster, tally: Tally) -> Text {
   people = roster.people.spellings.size.with_noun("person", "people")

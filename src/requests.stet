@@ -1,6 +1,6 @@
 // Finds the pairs that the organizer asks about.
+import ./matrix { Pair }
 import ./roster { Roster }
-import ./tally { Pair }
 
 pub type UnknownName = person(Text) | task(Text)
 

@@ -13,23 +13,33 @@ import ./sums { Sums }
 import ./walk
 import ./ways
 
-// A matrix that's ready to be summed, with the rows of the people who are asked about first.
+// A matrix that's ready to be summed.
 pub type Counter {
   pub readonly matrix: ProofOnly<Matrix>,
-  pub readonly asked: ProofOnly<List<Size>>,
+  pub readonly order: List<Size>,  // The people. Pairs can be counted for any number of the first.
   pub readonly method: Method,
 }
 
 pub type Method = small(rows: List<Columns>) | merged(merge.Plan) | walked(rows: List<Columns>)
 
-pub fn Counter.new(matrix: Matrix, asked: [Size]) -> Counter {
-  claim result.matrix == matrix and result.asked == asked
+pub fn Counter.new(matrix: Matrix, first: [Size]) -> Counter {
+  require every person in first { first.count(other => other == person) == 1 }
+  claim result.matrix == matrix
 
-  method = choose_method(asked_first(matrix.bit_rows(), asked))
-  Counter { matrix: proof_only(matrix), asked: proof_only(asked), method }
+  var order = copy first
+  for person in 0..matrix.size() {
+    if not first.has(person) { order.push(person) }
+  }
+
+  rows = matrix.bit_rows()
+  Counter {
+    matrix: proof_only(matrix),
+    order,
+    method: choose_method(order.map(person => rows[person])),
+  }
 }
 
-// Returns the sums under each prime, with the pairs of the first `people` who are asked about.
+// Returns the sums under each prime, with the pairs of the first `people` in the order.
 pub fn Counter.add_up(self, people: Size, under: [Prime]) -> List<Sums> {
   match @method {
     :small(rows) => List.filled(under.size, small_walk.add_up(rows, people))
@@ -42,8 +52,8 @@ pub fn Counter.add_up(self, people: Size, under: [Prime]) -> List<Sums> {
 // so it's the condition of every claim that a count is exact.
 pub spec fn sums_were_right() -> Bool {
   every Counter.add_up(counter, people, under) returned found {
-    people <= counter.asked.size
-      and are_right(found, counter.matrix, counter.asked[..people], under)
+    people <= counter.order.size
+      and are_right(found, counter.matrix, counter.order[..people], under)
   }
 }
 
@@ -62,15 +72,6 @@ pub spec fn is_right(found: Sums, matrix: Matrix, people: [Size], prime: Prime) 
         }
       }
     }
-}
-
-fn asked_first(rows: [Columns], asked: [Size]) -> List<Columns> {
-  var ordered = asked.map(person => rows[person])
-  for person, row in rows {
-    if not asked.has(person) { ordered.push(row) }
-  }
-
-  ordered
 }
 
 fn choose_method(rows: [Columns]) -> Method {

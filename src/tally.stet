@@ -1,10 +1,8 @@
 // Counts the draws of a whole list, a group at a time.
 import big { Integer, Nat }
 import ./groups { Choices, Group }
-import ./matrix { Count }
+import ./matrix { Count, Pair }
 import ./permanent
-
-pub data Pair { person: Size, task: Size }
 
 // A pair is in `count` of its person's group's draws. The other groups don't change its odds.
 pub data Share { group: Size, count: Count }
@@ -41,7 +39,7 @@ pub fn count(choices: Choices, pairs: [Pair]) -> Tally {
 
   inside_groups = pairs_by_group(all_groups, choices, pairs)
   group_counts = List.filled_by(all_groups.size, number => {
-    asked = inside_groups.get(number)?.rows else []
+    asked = inside_groups.get(number)?.pairs else []
     permanent.count(all_groups[number].matrix(choices), asked)
   })
 
@@ -60,20 +58,15 @@ pub fn count(choices: Choices, pairs: [Pair]) -> Tally {
   for group, inside in inside_groups {
     counts = group_counts[group]
     tallies[group].elsewhere = total.div_rem(to_nat(counts.total))?.quotient
-    for pair in inside.pairs {
-      shares[pair.index] = Share { group, count: counts.pairs[pair.asked][pair.column] }
-    }
+    for k, index in inside.indexes { shares[index] = Share { group, count: counts.pairs[k] } }
   }
 
   Tally { total, groups: tallies, shares }
 }
 
-// What's asked of one group: some rows of its matrix, and the pairs that are wanted from them.
-type Questions { rows: List<Size> = [], pairs: List<PlacedPair> = [] }
-
-// Where a pair is among all that were asked about, where its row is among the group's asked rows,
-// and its column.
-type PlacedPair { index: Size, asked: Size, column: Size }
+// What's asked of one group: some pairs of its matrix, and where each is among all that were asked
+// about.
+type Questions { pairs: List<Pair> = [], indexes: List<Size> = [] }
 
 // Returns the pairs that are inside each group, for just the groups that have any.
 fn pairs_by_group(all_groups: [Group], choices: Choices, pairs: [Pair]) -> Map<Size, Questions> {
@@ -87,9 +80,8 @@ fn pairs_by_group(all_groups: [Group], choices: Choices, pairs: [Pair]) -> Map<S
     (number, row) = places[pair.person]
     if all_groups[number].tasks.find(pair.task) is some(column) {
       edit inside = found.get_or_insert(number, Questions {})
-      asked = inside.rows.find(row) else inside.rows.size
-      if asked == inside.rows.size { inside.rows.push(row) }
-      inside.pairs.push(PlacedPair { index, asked, column })
+      inside.pairs.push(Pair { person: row, task: column })
+      inside.indexes.push(index)
     }
   }
 
