@@ -176,3 +176,309 @@ pub proof fn at_most_for_each_choice(rows: [List<Bool>], people: [Int], tasks: [
   )
   sum_bounds(chosen, task => count(rows, people[1..], all_but(tasks, task)), 0, most)
 }
+
+pub spec fn other_than(numbers: [Int], left_out: [Int]) -> [Int] {
+  numbers.filter(number => not left_out.has(number))
+}
+
+pub spec fn is_part_of(part: [Int], whole: [Int]) -> Bool {
+  has_no_repeats(part) and has_no_repeats(whole) and every number in part { whole.has(number) }
+}
+
+// Whether some of the people may take none of the tasks but some of them.
+pub spec fn keeps_to(
+  rows: [List<Bool>],
+  people: [Int],
+  tasks: [Int],
+  some_people: [Int],
+  some_tasks: [Int],
+) -> Bool {
+  is_part_of(some_people, people)
+    and is_part_of(some_tasks, tasks)
+    and every person in some_people {
+      every task in tasks {
+        if allows(rows, person, task) { some_tasks.has(task) }
+      }
+    }
+}
+
+proof fn sum_without_one(numbers: [Int], number: Int, f: fn(Int) -> Int) {
+  require has_no_repeats(numbers), numbers.has(number)
+  claim numbers.sum(f) == all_but(numbers, number).sum(f) + f(number)
+
+  if numbers.find(number) is some(at) {
+    leaving_out(numbers, at)
+    prove numbers == numbers[..at] + [number] + numbers[at + 1..]
+  }
+}
+
+proof fn sum_of_part(part: [Int], whole: [Int], f: fn(Int) -> Int) {
+  require is_part_of(part, whole), every number in whole { part.has(number) or f(number) == 0 }
+  claim whole.sum(f) == part.sum(f)
+  decreases part.size
+
+  if part.size == 0 {
+    sum_bounds(whole, f, 0, 0)
+  } else {
+    what_is_left(part, part[0])
+    what_is_left(whole, part[0])
+    sum_without_one(part, part[0], f)
+    sum_without_one(whole, part[0], f)
+    sum_of_part(all_but(part, part[0]), all_but(whole, part[0]), f)
+  }
+}
+
+proof fn leaving_out_of_both(numbers: [Int], part: [Int], left_out: Int) {
+  claim if part.has(left_out) {
+    other_than(all_but(numbers, left_out), all_but(part, left_out)) == other_than(numbers, part)
+  }
+
+  claim if not part.has(left_out) {
+    other_than(all_but(numbers, left_out), part) == all_but(other_than(numbers, part), left_out)
+  }
+
+  decreases numbers.size
+
+  if numbers.size > 0 {
+    leaving_out_of_both(numbers[1..], part, left_out)
+    prove numbers == [numbers[0]] + numbers[1..]
+  }
+}
+
+// People who keep to no more tasks than there are of them leave none of those to anyone else, so
+// their draws and the others' multiply.
+pub proof fn counts_multiply(
+  rows: [List<Bool>],
+  people: [Int],
+  tasks: [Int],
+  some_people: [Int],
+  some_tasks: [Int],
+) {
+  require keeps_to(rows, people, tasks, some_people, some_tasks),
+    some_tasks.size <= some_people.size
+  claim count(rows, people, tasks)
+    == count(rows, some_people, some_tasks)
+      * count(rows, other_than(people, some_people), other_than(tasks, some_tasks))
+  decreases some_people.size
+
+  if some_people.size == 0 {
+    filter_all(people, number => not some_people.has(number))
+    filter_all(tasks, number => not some_tasks.has(number))
+  } else {
+    person = some_people[0]
+    rest = count(rows, other_than(people, some_people), other_than(tasks, some_tasks))
+    counts_add_up(rows, people, tasks, person)
+    counts_add_up(rows, some_people, some_tasks, person)
+    prove every task in some_tasks {
+      count_with(rows, people, tasks, person, task)
+        == rest * count_with(rows, some_people, some_tasks, person, task)
+    } by {
+      without_a_pair(rows, people, tasks, some_people, some_tasks, person, task)
+      what_is_left(some_people, person)
+      what_is_left(some_tasks, task)
+      leaving_out_of_both(people, some_people, person)
+      leaving_out_of_both(tasks, some_tasks, task)
+      counts_multiply(
+        rows,
+        all_but(people, person),
+        all_but(tasks, task),
+        all_but(some_people, person),
+        all_but(some_tasks, task),
+      )
+    }
+
+    sum_of_part(some_tasks, tasks, task => count_with(rows, people, tasks, person, task))
+    sum_scaled(
+      some_tasks,
+      rest,
+      task => count_with(rows, some_people, some_tasks, person, task),
+      task => count_with(rows, people, tasks, person, task),
+    )
+  }
+}
+
+proof fn without_a_pair(
+  rows: [List<Bool>],
+  people: [Int],
+  tasks: [Int],
+  some_people: [Int],
+  some_tasks: [Int],
+  person: Int,
+  task: Int,
+) {
+  require keeps_to(rows, people, tasks, some_people, some_tasks)
+  claim keeps_to(
+    rows,
+    all_but(people, person),
+    all_but(tasks, task),
+    all_but(some_people, person),
+    all_but(some_tasks, task),
+  )
+
+  what_is_left(people, person)
+  what_is_left(tasks, task)
+  what_is_left(some_people, person)
+  what_is_left(some_tasks, task)
+}
+
+pub proof fn too_few_tasks(rows: [List<Bool>], people: [Int], tasks: [Int]) {
+  require tasks.size < people.size, has_no_repeats(tasks)
+  claim count(rows, people, tasks) == 0
+  decreases people.size
+
+  prove every task in tasks { count(rows, people[1..], all_but(tasks, task)) == 0 } by {
+    what_is_left(tasks, task)
+    too_few_tasks(rows, people[1..], all_but(tasks, task))
+  }
+
+  at_most_for_each_choice(rows, people, tasks, 0)
+}
+
+// The same for the draws that have one pair. There are none if just one of the pair is in the part.
+pub proof fn pair_counts_multiply(
+  rows: [List<Bool>],
+  people: [Int],
+  tasks: [Int],
+  some_people: [Int],
+  some_tasks: [Int],
+  person: Int,
+  task: Int,
+) {
+  require keeps_to(rows, people, tasks, some_people, some_tasks),
+    some_tasks.size == some_people.size
+
+  spec other_people = other_than(people, some_people)
+  spec other_tasks = other_than(tasks, some_tasks)
+  claim count_with(rows, people, tasks, person, task)
+    == if some_people.has(person) {
+      count_with(rows, some_people, some_tasks, person, task)
+        * count(rows, other_people, other_tasks)
+    } else {
+      count(rows, some_people, some_tasks)
+        * count_with(rows, other_people, other_tasks, person, task)
+    }
+
+  if tasks.has(task) and allows(rows, person, task) {
+    without_a_pair(rows, people, tasks, some_people, some_tasks, person, task)
+    what_is_left(some_people, person)
+    what_is_left(some_tasks, task)
+    leaving_out_of_both(people, some_people, person)
+    leaving_out_of_both(tasks, some_tasks, task)
+    counts_multiply(
+      rows,
+      all_but(people, person),
+      all_but(tasks, task),
+      all_but(some_people, person),
+      all_but(some_tasks, task),
+    )
+    if not some_people.has(person) {
+      filter_all(some_people, number => number != person)
+      if some_tasks.has(task) {
+        too_few_tasks(rows, some_people, all_but(some_tasks, task))
+      } else {
+        filter_all(some_tasks, number => number != task)
+      }
+    }
+  }
+}
+
+// Whether two lists of people and tasks allow the same pairs, place for place.
+pub spec fn are_alike(
+  rows: [List<Bool>],
+  people: [Int],
+  tasks: [Int],
+  other_rows: [List<Bool>],
+  other_people: [Int],
+  other_tasks: [Int],
+) -> Bool {
+  people.size == other_people.size
+    and tasks.size == other_tasks.size
+    and has_no_repeats(people)
+    and has_no_repeats(other_people)
+    and has_no_repeats(tasks)
+    and has_no_repeats(other_tasks)
+    and every i in 0..people.size {
+      every j in 0..tasks.size {
+        allows(rows, people[i], tasks[j]) == allows(other_rows, other_people[i], other_tasks[j])
+      }
+    }
+}
+
+proof fn alike_without_a_pair(
+  rows: [List<Bool>],
+  people: [Int],
+  tasks: [Int],
+  other_rows: [List<Bool>],
+  other_people: [Int],
+  other_tasks: [Int],
+  i: Int,
+  j: Int,
+) {
+  require are_alike(rows, people, tasks, other_rows, other_people, other_tasks),
+    0 <= i < people.size,
+    0 <= j < tasks.size
+  claim are_alike(
+    rows,
+    all_but(people, people[i]),
+    all_but(tasks, tasks[j]),
+    other_rows,
+    all_but(other_people, other_people[i]),
+    all_but(other_tasks, other_tasks[j]),
+  )
+
+  leaving_out(people, i)
+  leaving_out(other_people, i)
+  leaving_out(tasks, j)
+  leaving_out(other_tasks, j)
+  what_is_left(people, people[i])
+  what_is_left(other_people, other_people[i])
+  what_is_left(tasks, tasks[j])
+  what_is_left(other_tasks, other_tasks[j])
+}
+
+// Counts don't depend on how the people and tasks are numbered.
+pub proof fn numbering_is_ignored(
+  rows: [List<Bool>],
+  people: [Int],
+  tasks: [Int],
+  other_rows: [List<Bool>],
+  other_people: [Int],
+  other_tasks: [Int],
+) {
+  require are_alike(rows, people, tasks, other_rows, other_people, other_tasks)
+  claim count(rows, people, tasks) == count(other_rows, other_people, other_tasks)
+  claim every i in 0..people.size {
+    every j in 0..tasks.size {
+      count_with(rows, people, tasks, people[i], tasks[j])
+        == count_with(other_rows, other_people, other_tasks, other_people[i], other_tasks[j])
+    }
+  }
+
+  decreases people.size
+
+  prove every i in 0..people.size {
+    every j in 0..tasks.size {
+      count_with(rows, people, tasks, people[i], tasks[j])
+        == count_with(other_rows, other_people, other_tasks, other_people[i], other_tasks[j])
+    }
+  } by {
+    alike_without_a_pair(rows, people, tasks, other_rows, other_people, other_tasks, i, j)
+    what_is_left(people, people[i])
+    numbering_is_ignored(
+      rows,
+      all_but(people, people[i]),
+      all_but(tasks, tasks[j]),
+      other_rows,
+      all_but(other_people, other_people[i]),
+      all_but(other_tasks, other_tasks[j]),
+    )
+  }
+
+  if people.size > 0 {
+    first_counts_add_up(rows, people, tasks)
+    first_counts_add_up(other_rows, other_people, other_tasks)
+    prove tasks.map(task => count_with(rows, people, tasks, people[0], task)) == other_tasks.map(
+      task => count_with(other_rows, other_people, other_tasks, other_people[0], task)
+    )
+  }
+}
