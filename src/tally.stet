@@ -1,6 +1,6 @@
 // Counts the draws of a whole list, a group at a time.
 import big { Integer, Nat }
-import ./groups { Choices, Group }
+import ./groups { Choices, Groups }
 import ./matrix { Count, Pair }
 import ./permanent
 
@@ -33,22 +33,23 @@ pub fn count(choices: Choices, pairs: [Pair]) -> Tally {
   var shares = List<Share?>.filled(pairs.size, none)
   all_groups = groups.split(choices) else return Tally { total: Nat.zero(), groups: [], shares }
 
-  for group in all_groups {
-    if group.people.size > matrix.max_size { fail GroupTooLarge { people: group.people.sorted() } }
+  for place in all_groups.people.places {
+    members = all_groups.people.parts[place.part]
+    if members.size > matrix.max_size { fail GroupTooLarge { people: members.sorted() } }
   }
 
-  inside_groups = pairs_by_group(all_groups, choices, pairs)
-  group_counts = List.filled_by(all_groups.size, number => {
+  inside_groups = pairs_by_group(all_groups, pairs)
+  group_counts = List.filled_by(all_groups.size(), number => {
     asked = inside_groups.get(number)?.pairs else []
-    permanent.count(all_groups[number].matrix(choices), asked)
+    permanent.count(all_groups.matrix(choices, number), asked)
   })
 
   var total = Nat.from_u64(1)
   for counts in group_counts { total = total.mul(to_nat(counts.total)) }
 
-  var tallies = List.filled_by(all_groups.size, number => {
+  var tallies = List.filled_by(all_groups.size(), number => {
     GroupTally {
-      size: all_groups[number].people.size,
+      size: all_groups.people.parts[number].size,
       total: group_counts[number].total,
       elsewhere: none,
     }
@@ -69,18 +70,13 @@ pub fn count(choices: Choices, pairs: [Pair]) -> Tally {
 type Questions { pairs: List<Pair> = [], indexes: List<Size> = [] }
 
 // Returns the pairs that are inside each group, for just the groups that have any.
-fn pairs_by_group(all_groups: [Group], choices: Choices, pairs: [Pair]) -> Map<Size, Questions> {
-  var places = List.filled(choices.tasks_of.size, (0, 0))
-  for number, group in all_groups {
-    for row, person in group.people { places[person] = (number, row) }
-  }
-
+fn pairs_by_group(all_groups: Groups, pairs: [Pair]) -> Map<Size, Questions> {
   var found = Map<Size, Questions>()
   for index, pair in pairs {
-    (number, row) = places[pair.person]
-    if all_groups[number].tasks.find(pair.task) is some(column) {
-      edit inside = found.get_or_insert(number, Questions {})
-      inside.pairs.push(Pair { person: row, task: column })
+    (row, column) = (all_groups.people.places[pair.person], all_groups.tasks.places[pair.task])
+    if row.part == column.part {
+      edit inside = found.get_or_insert(row.part, Questions {})
+      inside.pairs.push(Pair { person: row.index, task: column.index })
       inside.indexes.push(index)
     }
   }
