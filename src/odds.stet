@@ -1,4 +1,5 @@
 // How likely a pair is, if every valid draw is as likely as any other.
+import big { Integer, Nat }
 import ./matrix { Count }
 
 // A probability in hundredths of a percent, which is neither 0% nor 100%.
@@ -6,6 +7,56 @@ pub type BasisPoints = Int where 0 < it < 10_000
 
 // `remote` and `nearly_certain` are for open pairs that would round to 0% or 100%.
 pub type Chance = impossible | remote | about(BasisPoints) | nearly_certain | forced
+
+// All that's printed about a pair. With no draw to pick, there are no odds.
+pub data Finding { draws: Nat, odds: Fraction?, chance: Chance }
+
+// Whether this is what to say of a pair that's in `count` of the `total` draws.
+pub spec fn Finding.is_exact(self, count: Int, total: Int) -> Bool {
+  @draws.value() == count and is_chance_of(@chance, count, total) and match @odds {
+    some(odds) =>
+      total > 0 and odds.denominator > 0 and odds.numerator * total == count * odds.denominator
+    none => total == 0
+  }
+}
+
+// A figure is within half a basis point of the truth, and so are 0% and 100% for the two ends.
+pub spec fn is_chance_of(chance: Chance, count: Int, total: Int) -> Bool {
+  is_open = 0 < count < total
+  match chance {
+    :impossible => count == 0
+    :remote => is_open and 20_000 * count < total
+    :about(points) => is_open and -total <= 2 * (10_000 * count - points * total) < total
+    :nearly_certain => is_open and 20_000 * count >= 19_999 * total
+    :forced => 0 < count and count == total
+  }
+}
+
+pub fn Finding.without_draws() -> Finding {
+  claim result.is_exact(0, 0)
+
+  Finding { draws: Nat.zero(), odds: none, chance: :impossible }
+}
+
+// The pair is in `count` of its group's `total` draws. The other groups, which can draw in
+// `elsewhere` ways, don't change its odds.
+pub fn Finding.of(count: Count, total: Count, elsewhere: Nat) -> Finding {
+  claim if elsewhere.value() > 0 {
+    result.is_exact(count * elsewhere.value(), total * elsewhere.value())
+  }
+
+  Finding {
+    draws: elsewhere.mul(to_nat(count)),
+    odds: fraction(count, total),
+    chance: chance(count, total),
+  }
+}
+
+pub fn to_nat(count: Count) -> Nat {
+  claim result.value() == count
+
+  Integer.from_i128(count).magnitude
+}
 
 // Returns the chance of a pair that's in `count` of the `total` draws.
 pub fn chance(count: Count, total: Count) -> Chance {

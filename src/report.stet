@@ -2,15 +2,15 @@
 import big { Nat }
 import unicode
 import ./matrix { Count, Pair }
-import ./odds { Chance }
+import ./odds { Chance, Finding, Fraction }
 import ./requests { UnknownName }
 import ./roster { ListError, Names, Roster }
-import ./tally { GroupTooLarge, Share, Tally }
+import ./tally { GroupTooLarge, Tally }
 
 pub fn summary(roster: Roster, tally: Tally) -> Text {
   people = roster.people.spellings.size.with_noun("person", "people")
   tasks = roster.tasks.spellings.size.with_noun("task", "tasks")
-  "{people}, {tasks}{describe_groups(tally.groups.size)}\nValid draws: {with_commas(tally.total)}\n"
+  "{people}, {tasks}{describe_groups(tally.group_count)}\nValid draws: {with_commas(tally.total)}\n"
 }
 
 fn describe_groups(count: Size) -> Text {
@@ -20,13 +20,13 @@ fn describe_groups(count: Size) -> Text {
 
 // Returns a table with a row for each of the pairs that the tally counted.
 pub fn pair_table(roster: Roster, pairs: [Pair], tally: Tally) -> Text {
-  require pairs.size == tally.shares.size
+  require pairs.size == tally.findings.size
 
   people = padded_names("Person", roster.people, pairs.map(pair => pair.person))
   tasks = padded_names("Task", roster.tasks, pairs.map(pair => pair.task))
   var figures = Figures {}
   for heading in ["Draws", "Odds", "Chance"] { figures.add((edit text) => text.add(heading)) }
-  for share in tally.shares { figures.add_row(tally, share) }
+  for finding in tally.findings { figures.add_row(finding) }
 
   var output = people.heading + tasks.heading
   output.reserve((output.size + figures.widths.sum() + 5) * (pairs.size + 1))
@@ -72,25 +72,10 @@ inline fn Figures.add(edit self, write_cell: fn(edit Text)) {
   @starts.push(@text.size)
 }
 
-fn Figures.add_row(edit self, tally: Tally, share: Share?) {
-  count = share?.count else 0
-  total = share.map(inside => tally.groups[inside.group].total) else 1
-  @add((edit text) => {
-    if tally.groups.size == 1 {
-      add_with_commas(edit text, count)
-    } else {
-      text.add(with_commas(tally.draws_with(share)))
-    }
-  })
-
-  // With no draw to pick, there are no odds.
-  @add((edit text) => if tally.total.is_zero() {
-    text.add("-")
-  } else {
-    add_odds(edit text, count, total)
-  })
-
-  @add((edit text) => text.add(describe_chance(odds.chance(count, total))))
+fn Figures.add_row(edit self, finding: Finding) {
+  @add((edit text) => add_draws(edit text, finding.draws))
+  @add((edit text) => add_odds(edit text, finding.odds))
+  @add((edit text) => text.add(describe_chance(finding.chance)))
 }
 
 fn Figures.write_row(self, row: Size, edit output: Text) {
@@ -103,8 +88,17 @@ fn Figures.write_row(self, row: Size, edit output: Text) {
   }
 }
 
-fn add_odds(edit text: Text, count: Count, total: Count) {
-  fraction = odds.fraction(count, total)
+// Most counts are short enough to be written without long arithmetic.
+fn add_draws(edit text: Text, draws: Nat) {
+  if draws.to_integer().to_i128() is some(number) and Count.of(number) is some(count) {
+    add_with_commas(edit text, count)
+  } else {
+    text.add(with_commas(draws))
+  }
+}
+
+fn add_odds(edit text: Text, odds: Fraction?) {
+  fraction = odds else return text.add("-")
   add_digits(edit text, fraction.numerator)
   text.push('/')
   add_digits(edit text, fraction.denominator)

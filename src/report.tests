@@ -26,7 +26,7 @@ test "a count is written as a long number is" (count: Count, shift: u8) {
 fn plain_pair_table(roster: Roster, pairs: [Pair], tally: Tally) -> Text {
   var rows: List<List<Text>> = [["Person", "Task", "Draws", "Odds", "Chance"]]
   for index, pair in pairs {
-    count = tally.draws_with(tally.shares[index])
+    count = tally.findings[index].draws
     common = count.gcd(tally.total)
     terms = [count, tally.total].filter_map(
       number => number.div_rem(common)?.quotient.to_integer().to_i128()

@@ -4,7 +4,7 @@ fn count_rows(rows: [List<Bool>], pairs: [Pair]) -> Tally {
   count(Choices { task_count: rows.size, tasks_of: plain.allowed_tasks(rows) }, pairs)
 }
 
-fn Tally.pair_counts(self) -> List<Nat> { @shares.map(share => @draws_with(share)) }
+fn Tally.pair_counts(self) -> List<Nat> { @findings.map(finding => finding.draws) }
 
 fn pairs_of(person: Size, size: Size) -> List<Pair> {
   List.filled_by(size, task => Pair { person, task })
@@ -23,8 +23,10 @@ test "one person's counts add up to a total that no word holds" {
   // Twelve families of eight each draw among themselves, which 14,833 ways do.
   rows = rows_where(96, (person, task) => person % 12 == task % 12 and person != task)
   tally = count_rows(rows, pairs_of(each(0, 50, 95), 96))
-  expect tally.total == Nat.from_u64(14_833).pow(12)
-    and tally.groups.map(group => group.size) == [8; 12]
+  expect tally.total == Nat.from_u64(14_833).pow(12) and tally.group_count == 12
+  expect groups.split(Choices { task_count: 96, tasks_of: plain.allowed_tasks(rows) })?.people.parts
+      .map(members => members.size)
+    == [8; 12]
 
   var sum = Nat.zero()
   for count in tally.pair_counts() { sum = sum.add(count) }

@@ -136,21 +136,54 @@ pub proof fn the_groups_multiply(groups: Groups, choices: Choices) {
 
 // A pair is in the same share of all the draws as of its person's group's, and in none if its task
 // is another group's.
-pub proof fn a_pair_depends_on_its_group(groups: Groups, choices: Choices, person: Size, task: Size) {
-  require groups.are_independent(choices),
-    person < choices.tasks_of.size,
-    task < choices.task_count
+pub spec fn depends_on_its_group(
+  groups: Groups,
+  choices: Choices,
+  person: Size,
+  task: Size,
+) -> Bool {
+  row = groups.people.places.get(person) else return false
+  column = groups.tasks.places.get(task) else return false
+  if row.part != column.part { return choices.draws_with(person, task) == 0 }
 
-  spec group = groups.people.places[person].part
-  claim choices.draws_with(person, task) * groups.draws_in(choices, group)
-    == choices.draws() * groups.draws_in_with(choices, group, person, task)
-  claim if groups.tasks.places[task].part != group { choices.draws_with(person, task) == 0 }
-  claim if groups.draws_in(choices, group) > 0 {
-    choices.draws() % groups.draws_in(choices, group) == 0
-  }
+  inside = groups.draws_in(choices, row.part)
+  if inside == 0 { return choices.draws() == 0 }
 
+  elsewhere = choices.draws() / inside
+  choices.draws() == inside * elsewhere
+    and choices.draws_with(person, task)
+      == groups.draws_in_with(choices, row.part, person, task) * elsewhere
+}
+
+pub proof fn a_pair_depends_on_its_group(
+  groups: Groups,
+  choices: Choices,
+  person: Size,
+  task: Size,
+) {
+  require groups.are_independent(choices), person < choices.tasks_of.size, task < choices.task_count
+
+  claim depends_on_its_group(groups, choices, person, task)
+
+  group = groups.people.places[person].part
   the_first_groups(groups, choices, group, person, task)
   one_more_group(groups, choices, group, person, task)
   a_part_has_its_numbers(groups.people, group)
   a_part_has_its_numbers(groups.tasks, group)
+
+  inside = groups.draws_in(choices, group)
+  elsewhere = groups.draws_of_first(choices, group) * groups.draws_after(choices, group + 1)
+  prove choices.draws() == inside * elsewhere
+  prove choices.draws_with(person, task)
+    == groups.draws_in_with(choices, group, person, task) * elsewhere
+  if inside > 0 { division_is_unique(choices.draws(), inside, elsewhere, 0) }
+}
+
+pub proof fn the_total_bounds_a_pair(choices: Choices, person: Size, task: Size) {
+  require person < choices.tasks_of.size
+  claim choices.draws_with(person, task) <= choices.draws()
+
+  prove choices.people()[person] == person
+
+  ways.no_count_exceeds_the_total(choices.rows(), choices.people(), choices.tasks(), person, task)
 }
