@@ -5,6 +5,7 @@ import system
 import ./report
 import ./requests
 import ./roster
+import ./ryser
 import ./tally
 
 // Counts the valid draws of a gift exchange, or any one-to-one matching of people to tasks.
@@ -22,6 +23,20 @@ Options is cli.Cli { file as "FILE", requests as "PAIR", all as "-a --all" }
 type Refusal { message: Text }
 
 fn answer(input: [u8], asked: [Text], wants_all: Bool) -> Text {
+  // What's written out is exact for the list as it was read, and for the pairs that it's shown
+  // beside.
+  claim before report.summary(shown, numbers) {
+    last roster.parse(input) returned parsed
+      and identical(parsed, shown)
+      and if ryser.sums_were_right() { numbers.total.value() == shown.choices.draws() }
+  }
+
+  claim before report.pair_table(shown, shown_pairs, numbers) {
+    last roster.parse(input) returned parsed
+      and identical(parsed, shown)
+      and if ryser.sums_were_right() { numbers.is_exact(shown.choices, shown_pairs) }
+  }
+
   listed = roster.parse(input) catch e { fail Refusal { message: report.list_error(e) } }
 
   var pairs = if wants_all { requests.all_allowed(listed) } else { [] }

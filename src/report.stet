@@ -133,6 +133,9 @@ fn add_with_commas(edit text: Text, count: Count) {
 }
 
 fn describe_chance(chance: Chance) -> Text {
+  claim (result == "impossible") == (chance is :impossible)
+  claim (result == "forced") == (chance is :forced)
+
   match chance {
     :impossible => "impossible"
     :remote => "<0.01%"

@@ -1,6 +1,7 @@
 // Reads the organizer's list, which has a line such as `Ann: Bob, Cy` for each person.
 import unicode
 import ./groups { Choices }
+import ./ways
 
 // Names, numbered in the order that they first appear, and spelled as they were then.
 pub type Names { pub readonly spellings: List<Text> = [], numbers: Map<Text, Size> = Map() }
@@ -32,6 +33,11 @@ pub type ListError =
 const byte_order_mark = "\u{feff}"
 
 pub fn parse(input: [u8]) -> Roster {
+  // A pair that's listed twice is still printed once, so it can't be added up twice.
+  claim if succeeds {
+    every listed in result.choices.tasks_of { ways.has_no_repeats(listed) }
+  }
+
   var people = Names {}, tasks = Names {}, allowed = List<Set<Size>>()
   for index, line in (input.strip_prefix(byte_order_mark) else input).split('\n').list() {
     entry = parse_line(line) catch problem { fail ListError.bad_line(index + 1, problem) }

@@ -5,6 +5,7 @@ import ./matrix { Count, Pair }
 import ./odds { Finding }
 import ./permanent { Counts }
 import ./ryser
+import ./ways
 
 // Every number that's printed.
 pub data Tally {
@@ -51,6 +52,29 @@ pub fn count(choices: Choices, pairs: [Pair]) -> Tally {
 
   findings = find_each(choices, all_groups, pairs, questions, counts, total)
   Tally { total, group_count: all_groups.size(), findings }
+}
+
+// If all of a person's choices are asked about in a row, their counts add up to the total.
+pub proof fn a_persons_counts_add_up(
+  tally: Tally,
+  choices: Choices,
+  pairs: [Pair],
+  person: Size,
+  first: Size,
+) {
+  require tally.is_exact(choices, pairs), person < choices.tasks_of.size
+
+  spec tasks = choices.tasks_of[person]
+
+  require ways.has_no_repeats(tasks), first + tasks.size <= pairs.size
+  require every k, task in tasks { pairs[first + k] == Pair { person, task } }
+
+  claim tally.findings[first..first + tasks.size].sum(finding => finding.draws.value())
+    == tally.total.value()
+
+  groups.the_choices_add_up(choices, person)
+  prove tally.findings[first..first + tasks.size].map(finding => finding.draws.value())
+    == tasks.map(task => choices.draws_with(person, task))
 }
 
 // The refusal names the group of the first person who's in one that's too large.

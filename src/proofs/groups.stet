@@ -187,3 +187,18 @@ pub proof fn the_total_bounds_a_pair(choices: Choices, person: Size, task: Size)
 
   ways.no_count_exceeds_the_total(choices.rows(), choices.people(), choices.tasks(), person, task)
 }
+
+pub proof fn the_choices_add_up(choices: Choices, person: Size) {
+  require person < choices.tasks_of.size, ways.has_no_repeats(choices.tasks_of[person])
+  claim choices.tasks_of[person].sum(task => choices.draws_with(person, task)) == choices.draws()
+
+  rows_are_the_choices(choices)
+  prove choices.people()[person] == person
+  prove every task in choices.tasks_of[person] { choices.tasks()[task] == task }
+  ways.counts_add_up(choices.rows(), choices.people(), choices.tasks(), person)
+  ways.sum_of_part(
+    choices.tasks_of[person],
+    choices.tasks(),
+    task => ways.count_with(choices.rows(), choices.people(), choices.tasks(), person, task),
+  )
+}

@@ -212,7 +212,7 @@ proof fn sum_without_one(numbers: [Int], number: Int, f: fn(Int) -> Int) {
   }
 }
 
-proof fn sum_of_part(part: [Int], whole: [Int], f: fn(Int) -> Int) {
+pub proof fn sum_of_part(part: [Int], whole: [Int], f: fn(Int) -> Int) {
   require is_part_of(part, whole), every number in whole { part.has(number) or f(number) == 0 }
   claim whole.sum(f) == part.sum(f)
   decreases part.size
