@@ -1,9 +1,14 @@
 // Exact integer arithmetic, on eight floats at a time. A float holds any integer up to 2^53, and
 // vector units multiply floats far faster than they do 64-bit integers.
+//
+// The prover can't follow exact rounding, so the claims here and in the callers are about sizes
+// alone: that with these constants, the numbers stay in the ranges where the floats are exact.
+// Tests hold the floats to those ranges, with the worst values.
 import ./primes { Prime }
 
 pub const width = 8
-pub const exact_limit = F64(1 << 53)
+pub const max_exact = 1 << 53
+pub const exact_limit = F64(max_exact)
 
 // Eight integers. It's up to the caller to keep each result within 2^53.
 pub type Lanes = [F64; width]
@@ -46,24 +51,42 @@ pub fn total(values: Lanes) -> Int { values.sum(value => to_int(value)) }
 // Floats near this one are 1 apart, so adding it and taking it away rounds to an integer.
 const rounder = F64(3 << 51)
 
-// Returns the multiple of 2^bits that's nearest to the product, and what's left. Both are exact for
-// a product below 2^(bits + 51).
+// Returns the multiple of 2^bits that's nearest to the product, and what's left. Both are exact if
+// `can_split` is true of the product's size.
 pub inline fn split_product<bits>(a: F64, b: F64) -> (F64, F64) {
   shift = rounder * F64(1 << bits)
   high = a.mul_add(b, shift) - shift
   (high, a.mul_add(b, -high))
 }
 
+pub spec fn can_split(size: Int, bits: Size) -> Bool { size < 1 << (bits + 51) }
+
 // Reduces numbers under a prime, to remainders that may be negative. Each 2^42 in a number is worth
-// only what the prime falls short of that, which may be negative, so a remainder's size is at most
-// 2^41 + 17, plus 33 for each 2^42.
+// only what the prime falls short of that, which may be negative too.
 pub type Modulus { shortfall: F64 }  // As a share of 2^42.
 
 pub fn Modulus.new(prime: Prime) -> Modulus {
   Modulus { shortfall: 1.0 - F64(prime) / F64(1 << primes.bits) }
 }
 
-// Returns the reduced product, which is exact for a product up to 2^89.
+// The largest size of what's left when a number of this size is reduced.
+pub spec fn reduced_size(size: Int) -> Int {
+  (1 << (primes.bits - 1)) + 17 + primes.max_gap * size / (1 << primes.bits)
+}
+
+pub spec fn can_reduce(size: Int) -> Bool {
+  can_split(size, primes.bits) and reduced_size(size) <= max_exact
+}
+
+// `product` takes away the prime once for each of the nearest number of 2^42s.
+pub proof fn reducing_leaves_little(number: i128, size: i128, units: i128, prime: Prime) {
+  require -size <= number <= size
+  require -(1 << primes.bits) <= 2 * (number - (units << primes.bits)) <= 1 << primes.bits
+  claim -reduced_size(size) <= number - units * prime <= reduced_size(size)
+}
+
+// Returns the reduced product, which is exact if `can_reduce` is true of its size, as it is up to
+// 2^89.
 pub inline fn Modulus.product(self, a: F64, b: F64) -> F64 {
   (high, low) = split_product<primes.bits>(a, b)
   high.mul_add(@shortfall, low)
@@ -71,11 +94,13 @@ pub inline fn Modulus.product(self, a: F64, b: F64) -> F64 {
 
 pub inline fn Modulus.remainder(self, value: F64) -> F64 { @product(value, 1.0) }
 
-// Reduces a multiple of 2^42, up to 2^95, to below 2^47.
+// Reduces a multiple of 2^42, up to `max_exact` of them, to a size of `long_reduced_size`.
 pub inline fn Modulus.long_remainder(self, value: F64) -> F64 {
   unit = F64(1 << primes.bits)
   @remainder(value * (1.0 / unit)) * (@shortfall * unit)
 }
+
+pub spec fn long_reduced_size() -> Int { reduced_size(max_exact) * primes.max_gap }
 
 pub inline fn Modulus.reduce(self, edit values: Lanes) {
   for lane in 0..width { values[lane] = @remainder(values[lane]) }

@@ -241,6 +241,17 @@ simd fn Plan.cross_and_complete<n, direction>(
   by_choice
 }
 
+// A whole term is an update times a reduced value. A run's terms can be added up in two parts, and
+// so can the reduced sums of all of a step's runs, of which each size has up to 2^16 states.
+pub proof fn whole_terms_stay_exact() {
+  spec term = max_update * lanes.reduced_size(value_size())
+  spec unit = 1 << primes.bits
+  spec runs = (matrix.max_size + 1) * (1 << 16).ceil_div(max_run)
+  claim lanes.can_split(term, primes.bits) and max_run * (term / unit + 1) <= lanes.max_exact
+  claim max_run * unit / 2 + lanes.long_reduced_size() <= lanes.max_exact
+  claim runs * lanes.reduced_size(lanes.max_exact) <= lanes.max_exact
+}
+
 // Makes a run's updates, and adds up the whole terms of each of its choices but the first
 // `skipped`.
 simd fn complete<n, direction, choices, skipped>(

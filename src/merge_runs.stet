@@ -9,6 +9,24 @@ const backward = 1
 // Sums over so many updates stay exact.
 const max_run = merge_steps.max_arrivals
 
+// No update's product is larger than this once it's reduced.
+const max_update = 3 << 40
+
+// A state's value is the sum of the updates that reach it. If it's crowded, that's one run's and
+// what was left of the runs before. Going backward, it's an update for each choice.
+spec fn value_size() -> Int {
+  max(max(merge_steps.max_arrivals, max_run + 1), merge_steps.max_choices) * max_update
+}
+
+// Such a value times a step's factors reduces to an update that's no larger than those that made
+// it.
+pub proof fn sweeps_stay_exact() {
+  spec product = value_size() * matrix.max_size.power(merge_steps.max_closing_rows)
+  claim value_size() <= lanes.max_exact
+  claim lanes.reduced_size(value_size()) <= max_update
+  claim lanes.can_reduce(product) and lanes.reduced_size(product) <= max_update
+}
+
 // Some states of one size, and the one or two choices that they make.
 type Run {
   start: u32,

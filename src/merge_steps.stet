@@ -9,10 +9,9 @@ import ./merge_order { Exceptions, Rows }
 const max_step_columns = 4
 pub const max_choices = 1 << max_step_columns
 
-// So many factors multiply to at most 2^25.
+// So many factors can be multiplied in at once, and so many reduced products can be added up and
+// multiplied again without being reduced first. `merge.sweeps_stay_exact` has the sizes.
 pub const max_closing_rows = 5
-
-// So many reduced products can be added up, and multiplied again without being reduced first.
 pub const max_arrivals = 1024
 
 // The states between two steps, in order of their subsets' size. A state's *rank* is its place
@@ -41,7 +40,7 @@ pub data Step {
   closing_rows: List<Size>,  // The rows whose factors this step multiplies in.
   examples: List<Columns>,   // A subset of each kind.
   is_crowded: Bool,          // Whether more than `max_arrivals` updates might reach one state.
-}
+} where closing_rows.size <= max_closing_rows, choices.size <= max_choices
 
 // Gives a number to each state, by counting a subset's columns in each class as one digit.
 type Numbering {

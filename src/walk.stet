@@ -209,8 +209,26 @@ simd fn Walk.multiply<zeros>(
   }
 }
 
-// Adds the terms to the sum under each prime. Three products leave a term below 2^48.5, so a lane
-// has room for 22 of them between reductions.
+// A sum is reduced after this term of a chunk, and after the last.
+const middle_term = chunk_size / 2
+
+spec fn block_size() -> Int { (max_size - 1).power(block_rows) }
+
+// The largest size of a term that has had this many blocks multiplied in.
+spec fn term_size(blocks: Int) -> Int {
+  if blocks <= 1 { block_size() } else { lanes.reduced_size(term_size(blocks - 1) * block_size()) }
+}
+
+// Each of a term's products can be reduced, and a lane has room for the terms between reductions.
+pub proof fn terms_stay_exact() {
+  claim block_size() <= lanes.max_exact
+  claim every blocks in 1..max_blocks { lanes.can_reduce(term_size(blocks) * block_size()) }
+
+  spec in_a_row = max(middle_term / lanes.width + 1, (chunk_size - middle_term) / lanes.width)
+  claim lanes.reduced_size(lanes.max_exact) + in_a_row * term_size(max_blocks) <= lanes.max_exact
+}
+
+// Adds the terms to the sum under each prime.
 simd fn Chunk.add_terms(self, moduli: [Modulus], edit sums: [Lanes]) {
   for k, modulus in moduli {
     var sum = sums[k]
@@ -218,7 +236,7 @@ simd fn Chunk.add_terms(self, moduli: [Modulus], edit sums: [Lanes]) {
       var term = lanes.load(@products[0], at)
       for block in 1..max_blocks { term = modulus.times(term, lanes.load(@products[block], at)) }
       lanes.add(edit sum, term)
-      if at == chunk_size / 2 { modulus.reduce(edit sum) }
+      if at == middle_term { modulus.reduce(edit sum) }
     }
 
     modulus.reduce(edit sum)

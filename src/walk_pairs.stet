@@ -11,6 +11,14 @@ part of walk
 const digit_bits = 45
 const digit_base = F64(1 << digit_bits)
 
+// A term of two digits can be split, empty bins have room for a whole chunk's low digits, and the
+// bins' high digits can be multiplied back up.
+pub proof fn digits_stay_exact() {
+  claim lanes.can_split(1 << (2 * digit_bits), digit_bits)
+  claim chunk_size * (1 << (digit_bits - 1)) <= lanes.max_exact
+  claim lanes.can_reduce(lanes.reduced_size(lanes.max_exact) * lanes.reduced_size(1 << digit_bits))
+}
+
 type PairSums {
   asked: Size,
   moduli: List<Modulus>,
