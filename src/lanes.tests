@@ -40,3 +40,18 @@ test "reducing keeps the remainder" (number: Exact) {
 }
 
 expect total([1.0, -2.0, 3.0, 0.0, 0.0, 0.0, 0.0, F64(1 << 53)]) == (1 << 53) + 2
+
+test "a long multiple of 2^42 keeps its remainder" (units: Exact) {
+  for prime in plain.every_prime {
+    found = to_int(Modulus(prime).long_remainder(F64(units) * F64(1 << 42)))
+    expect (i128(units) * (1 << 42) - found) % prime == 0 and found.abs() < 1 << 47
+  }
+}
+
+type Half = Int where -(1 << 46) <= it <= 1 << 46
+
+test "a product splits exactly, up to the largest that can be" (a: Half, b: Half) {
+  (high, low) = split_product<42>(F64(2 * a - a.sign()), F64(b))
+  expect i128(to_int(high / F64(1 << 42))) * (1 << 42) + to_int(low) == i128(2 * a - a.sign()) * b
+  expect low.abs() <= F64(1 << 41)
+}

@@ -75,3 +75,95 @@ test "households merge, and a scattered list doesn't" {
   expect plan(Matrix { rows: rows_where(24, (_, _) => rng.below(5) < 2) }.bit_rows(), 1 << 20)
     is none
 }
+
+// The most updates that reach any one state.
+fn most_arrivals(step: Step) -> Int {
+  var arrivals = List.filled(step.to.starts[matrix.max_size + 1], 0)
+  for c, added in step.choices {
+    for size in 0..=step.from.columns_taken {
+      first = step.to.starts[size + added.count_ones()]
+      for move in step.moves[c / 2][step.from.starts[size]..step.from.starts[size + 1]] {
+        arrivals[first + move.next_ranks[c % 2]] += 1
+      }
+    }
+  }
+
+  arrivals.max() else 0
+}
+
+// Each of the first columns is in one row of its own, which also has the last column. So each
+// subset of those has its own state, until the last column merges them all.
+fn funnel(columns: Size) -> Plan {
+  rows = Matrix {
+    rows: rows_where(columns + 1, (person, task) => task == person or task == columns),
+  }.bit_rows()
+
+  exceptions = Exceptions(rows)
+  stages = List.filled_by(columns + 1, column => u32(1) << column)
+  steps = merge_steps.plan(exceptions, stages) catch _ { panic("there aren't too many states") }
+  Plan { rows, exceptions, steps, work: 0 }
+}
+
+test "a step is called crowded if too many updates reach one state" {
+  var rng = random.new(each(0..3))
+  found = each(plan_for(plain.households(20, rng.below(1000))), funnel(12 + rng.below(4)))
+  for step in found.steps {
+    expect step.is_crowded or most_arrivals(step) <= merge_steps.max_arrivals
+  }
+}
+
+// The updates of a real sweep have mixed signs and sizes, so their sums stay far below the limits.
+// Here over 10,000 of them are near the largest, and reach one state.
+test "a crowded step is exact if all its updates are large and of one sign, and so are its whole terms" {
+  found = funnel(16)
+  real = found.steps[16]
+  alike = merge_steps.Move { kind: 0, next_ranks: [0, 0] }
+  step = Step {
+    ..real,
+    closing_rows: [],
+    moves: real.moves.map(moves => moves.map(_ => alike)),
+    is_crowded: true,
+  }
+
+  prime = primes.all[2]
+  sweep = sweep_for<lanes.width>(8, [prime])
+  after = live_count(step.to, 8)
+  var rng = random.new(each(0..4))
+  values = List.filled_by(live_count(step.from, 8), _ => (1 << 41) - 1 - rng.below(1 << 30))
+  rest = (1 << 41) - rng.below(1 << 38)
+  var to = List.filled(after, lanes.zeros), factors = List<Factors<lanes.width>>()
+  by_choice = found.cross_and_complete<1, forward>(
+    step,
+    sweep,
+    values.map(value => [F64(value); lanes.width]),
+    edit to,
+    List.filled(after, [F64(rest)]),
+    edit factors,
+  )
+
+  // The 11,440 subsets of seven take the last column, and those of eight leave it out.
+  (with_column, without_column) = (values[..11_440].sum(), values[11_440..].sum())
+  expect (with_column - without_column - lanes.to_int(to[0][0])) % prime == 0
+  expect (i128(with_column) * rest - lanes.to_int(by_choice[1][0])) % prime == 0
+  expect by_choice[1][0].abs() <= F64(11_440.ceil_div(max_run) * ((1 << 41) + (1 << 17)))
+}
+
+test "the plain values that complete the terms are reduced, in either direction" {
+  found = plan_for(plain.households(17, 1))
+  (size, last) = (8, found.steps.size)
+  starts = found.layer_starts(size)
+  var space = Workspace<1> {
+    plain: List.filled(starts[last + 1], [1_987_654_321_987.0]),
+    starts,
+    latest: found.two_layers<lanes.width>([size]),
+  }
+
+  sweep = sweep_for<1>(size, [primes.all[2]])
+  if each(true, false) {
+    found.sweep_plainly<1, forward>(sweep, 0, last, edit space)
+  } else {
+    found.sweep_plainly<1, backward>(sweep, last, 0, edit space)
+  }
+
+  expect space.plain.all(value => value[0].abs() <= F64((1 << 41) + (1 << 17)))
+}

@@ -65,3 +65,86 @@ test "steps through a large matrix add up the formula's terms" {
     expect (found.pairs[row][walk.column_order[column]] - expected) % prime == 0
   }
 }
+
+// The terms of a real walk have mixed signs and sizes, so their sums stay far below the limits. The
+// tests below add the same term again and again.
+type NearLargestBlock = Int where 850_000_000_000 <= it <= 852_891_037_441  // That's 31^8.
+
+test "chunks of the largest terms add up exactly" (blocks: [NearLargestBlock; max_blocks]) {
+  var chunk = Chunk { count: chunk_size }
+  for block, product in blocks { chunk.products[block].fill(F64(product)) }
+
+  var totals = List.filled(plain.every_prime.size, lanes.zeros)
+  for _ in 0..3 {
+    chunk.add_terms(plain.every_prime.map(prime => Modulus(prime)), edit totals)
+  }
+
+  for k, prime in plain.every_prime {
+    var expected: i128 = 3 * chunk_size
+    for product in blocks { expected = expected * product % prime }
+    expect (expected - lanes.total(totals[k])) % prime == 0
+  }
+}
+
+// Odd factors whose two halves multiply to just below these powers of two. The first is the sign.
+fn factors_for(half_bits: [Int; 2], sign: Int, edit rng: random.Rng) -> Factors {
+  var factors = [Factor(1); max_size]
+  factors[0] = Factor(sign)
+  for half, bits in half_bits {
+    var room = i128(1) << bits
+    for edit factor in factors[16 * half + 1..16 * half + 16] {
+      size = Int(min(31 - 2 * rng.below(4), max(room - 1, 1))) | 1
+      factor = Factor(-size)
+      room /= size
+    }
+  }
+
+  factors
+}
+
+fn product_of(factors: [Factor], prime: Int) -> Int {
+  var product = 1
+  for factor in factors { product = product * factor % prime }
+  product
+}
+
+const repeats = 12
+
+test "the pairs' sums are exact for terms on each side of the digits' limits" {
+  var rng = random.new(each(0..2))
+  half_bits = each(
+    [21, 21],
+    [22, 22],
+    [23, 23],
+    [30, 30],
+    [44, 45],
+    [45, 45],
+    [46, 46],
+    [50, 50],
+    [53, 36],
+    [36, 53],
+    [56, 30],
+    [30, 56],
+    [70, 70],
+  )
+  factors = factors_for(half_bits, each(1, -1), edit rng)
+  var chunk = Chunk { count: chunk_size, subsets: [u16(1); chunk_size] }
+  for block in 0..max_blocks {
+    chunk.products[block].fill(F64(product_of(factors.chunk(block, block_rows), 1 << 53)))
+  }
+
+  prime = primes.all[2]
+  columns = List.filled_by(max_size, column => column)
+  var one_zero = PairSums([Modulus(prime)], 1), nonzero = PairSums([Modulus(prime)], 2)
+  for _ in 0..repeats {
+    one_zero.add_one_zero(chunk)
+    nonzero.add_nonzero(chunk, Position { subset: 0, factors })
+  }
+
+  // Leaving out a row's factor is the same as having a 1 there.
+  sum = repeats * chunk_size * product_of(factors, prime)
+  expect (one_zero.finish(columns)[0][0][0] - sum) % prime == 0
+  for row, found in nonzero.finish(columns)[0] {
+    expect (found[0] * factors[row] - sum) % prime == 0
+  }
+}
