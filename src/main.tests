@@ -119,6 +119,9 @@ test "a name that isn't in the list is refused" with scenarios {
   with_tool(() => {
     expect run_command("office Ann Flo:Ann") == refused("\"Flo\" has no line in the list")
     expect run_command("office Ann:Flo") == refused("\"Flo\" isn't among anyone's choices")
+    expect run_command("office Ann:Cy:Di") == refused("\"Cy:Di\" isn't among anyone's choices")
+    expect run_command("office Ann:Cy,Di") == refused("\"Cy,Di\" isn't among anyone's choices")
+    expect run_command("office :Cy") == refused("\"\" has no line in the list")
     expect run_command("office Ann:") == refused("\"\" isn't among anyone's choices")
   })
 }
@@ -142,6 +145,19 @@ test "a group that's too large is refused" with scenarios {
       "p0 is in a group of 33 people whose draws depend on each other, and the most that can be counted is 32"
     )
   })
+}
+
+test "of two groups that are too large, the first in the list is named" {
+  // The first group could take the second's tasks, so the second is counted first.
+  var input = "p0: t40\n"
+  for person in 0..67 {
+    next = if person < 34 { (person + 1) % 34 } else { 34 + (person - 33) % 33 }
+    input.add("p{person}: t{person}, t{next}\n")
+  }
+
+  expect (answer(input, [], false) catch refusal { refusal.message }).starts_with(
+    "p0 is in a group of 34 people"
+  )
 }
 
 test "a wrong command line or a missing file ends with 2" with scenarios {

@@ -100,8 +100,7 @@ fn funnel(columns: Size) -> Plan {
 
   exceptions = Exceptions(rows)
   stages = List.filled_by(columns + 1, column => u32(1) << column)
-  steps = merge_steps.plan(exceptions, stages) catch _ { panic("there aren't too many states") }
-  Plan { rows, exceptions, steps, work: 0 }
+  Plan { rows, exceptions, steps: merge_steps.plan(exceptions, stages), work: 0 }
 }
 
 test "a step is called crowded if too many updates reach one state" {
@@ -166,4 +165,9 @@ test "the plain values that complete the terms are reduced, in either direction"
   }
 
   expect space.plain.all(value => value[0].abs() <= F64((1 << 41) + (1 << 17)))
+}
+
+test "a plan whose ranks wouldn't fit in 16 bits is refused" {
+  expect funnel(18).steps.size > 18
+  expect funnel(19) fails merge_steps.TooManyStates { .. }
 }

@@ -22,6 +22,15 @@ test "a count is written as a long number is" (count: Count, shift: u8) {
   }
 }
 
+test "a pair's draws are written in full on either side of the largest short count" {
+  for around in [i128(word_base), matrix.max_count, i128.max_value()] {
+    draws = big.Integer.from_i128(around).add_int(each(-1, 0, 1)).magnitude
+    var text = ""
+    add_draws(edit text, draws)
+    expect text == with_commas(draws) and text.replace(",", "") == draws.decimal()
+  }
+}
+
 // Works in the whole list's long numbers, and leaves the layout to the library.
 fn plain_pair_table(roster: Roster, pairs: [Pair], tally: Tally) -> Text {
   var rows: List<List<Text>> = [["Person", "Task", "Draws", "Odds", "Chance"]]
