@@ -174,7 +174,6 @@ pub fn Groups.matrix(self, choices: Choices, group: Size) -> Matrix {
 
   proof a_part_has_its_numbers(@people, group)
   proof a_part_has_its_numbers(@tasks, group)
-  proof rows_are_the_choices(choices)
   proof ways.numbering_is_ignored(
     found.rows,
     found.numbers(),

@@ -82,12 +82,6 @@ pub fn Matrix.bound(self) -> Count {
     bound *= min(@rows[person].count(is_allowed => is_allowed), @size() - person)
   }
 
-  prove every person in 0..@size() {
-    choices_among(@rows, person, @numbers()) <= @rows[person].count(is_allowed => is_allowed)
-  } by {
-    choices_among_the_first(@rows, person, @size())
-  }
-
   proof choices_bound_the_ways(@rows, 0, @numbers())
   bound
 }
@@ -103,14 +97,6 @@ spec fn choices_among(rows: [List<Bool>], person: Int, tasks: [Int]) -> Int {
   tasks.count(task => ways.allows(rows, person, task))
 }
 
-proof fn choices_among_the_first(rows: [List<Bool>], person: Int, count: Int) {
-  require 0 <= person < rows.size, 0 <= count <= rows[person].size
-  claim choices_among(rows, person, range_list(0, count))
-    == rows[person][..count].count(is_allowed => is_allowed)
-
-  if count > 0 { choices_among_the_first(rows, person, count - 1) }
-}
-
 // Each task that the first person could take adds at most the bound for those after them.
 proof fn choices_bound_the_ways(rows: [List<Bool>], first: Int, tasks: [Int]) {
   require 0 <= first <= rows.size, tasks.size == rows.size - first, ways.has_no_repeats(tasks)
@@ -124,11 +110,9 @@ proof fn choices_bound_the_ways(rows: [List<Bool>], first: Int, tasks: [Int]) {
   if first < rows.size {
     people = range_list(first, rows.size)
     most = product_of_choices(rows[first + 1..])
-    prove people[1..] == range_list(first + 1, rows.size)
     prove every task in tasks {
       ways.count(rows, people[1..], ways.all_but(tasks, task)) <= most
     } by {
-      ways.what_is_left(tasks, task)
       choices_bound_the_ways(rows, first + 1, ways.all_but(tasks, task))
     }
 

@@ -154,7 +154,6 @@ fn rebuild_pair(matrix: Matrix, asked: [Size], row: Size, task: Size, sums: [Sum
     primes.recombine(remainders) == matrix.draws_with(asked[row], task)
   } by {
     the_total_bounds_each_pair(matrix, asked[row])
-    prove matrix.numbers()[task] == task
     primes.comes_back(remainders, matrix.draws_with(asked[row], task))
   }
 

@@ -72,6 +72,7 @@ pub fn recombine(remainders: [Int]) -> i128 {
       if number >= 0 and are_remainders_of(remainders, number) { known == number % covered }
     }
 
+    // This is what ties the table of inverses to the primes.
     prove covered * inverses[k] % all[k] == 1
     prove every number: i128 {
       if number >= 0 { extends(number, covered, all[k], inverses[k]) }
@@ -92,8 +93,7 @@ pub proof fn comes_back(remainders: [Int], number: Int) {
   require are_remainders_of(remainders, number), 0 <= number < product(all[..remainders.size])
   claim recombine(remainders) == number
 
-  prove product(all[..remainders.size]) < 1 << 127 by { cases remainders.size }
-  prove are_remainders_of(remainders, i128(number))
+  prove product(all[..remainders.size]) < 1 << 127
 }
 
 // Whether a step of Garner's method takes the remainder under `covered` to that under one more
@@ -109,9 +109,10 @@ proof fn one_more_prime(number: Int, covered: Int, prime: Int, inverse: Int) {
   require number >= 0, covered > 0, prime > 0, inverse >= 0, covered * inverse % prime == 1
   claim extends(number, covered, prime, inverse)
 
+  quotient = number / covered
+
   // The gap is `quotient * covered` under the prime, so the inverse turns it into
   // `quotient % prime`, which is the number's next digit.
-  quotient = number / covered
   division_is_unique(
     number,
     covered * prime,

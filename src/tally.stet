@@ -73,8 +73,6 @@ pub proof fn a_persons_counts_add_up(
     == tally.total.value()
 
   groups.the_choices_add_up(choices, person)
-  prove tally.findings[first..first + tasks.size].map(finding => finding.draws.value())
-    == tasks.map(task => choices.draws_with(person, task))
 }
 
 // The refusal names the group of the first person who's in one that's too large.
@@ -106,12 +104,7 @@ fn share_out(all_groups: Groups, pairs: [Pair]) -> Questions {
   claim every k, pair in pairs { result.has_pair(all_groups, pair, result.indexes[k]) }
 
   var questions = Questions { by_group: List.filled(all_groups.size(), []), indexes: [] }
-  for done, pair in pairs {
-    invariant questions.by_group.size == all_groups.size() and questions.indexes.size == done
-    invariant every k in 0..done {
-      questions.has_pair(all_groups, pairs[k], questions.indexes[k])
-    }
-
+  for pair in pairs {
     (row, column) = (all_groups.people.places[pair.person], all_groups.tasks.places[pair.task])
     if row.part == column.part {
       questions.indexes.push(questions.by_group[row.part].size)
@@ -157,17 +150,7 @@ fn count_groups(choices: Choices, all_groups: Groups, wanted: [List<Pair>]) -> L
   }
 
   var found = List<Counts>()
-  for done, pairs in wanted {
-    invariant found.size == done
-    invariant if ryser.sums_were_right() {
-      every group, counts in found {
-        is_group_exact(choices, all_groups, group, wanted[group], counts)
-      }
-    }
-
-    found.push(count_group(choices, all_groups, done, pairs))
-  }
-
+  for group, pairs in wanted { found.push(count_group(choices, all_groups, group, pairs)) }
   found
 }
 
@@ -181,12 +164,7 @@ fn multiply(choices: Choices, all_groups: Groups, counts: [Counts]) -> Nat {
   }
 
   var product = Nat.from_u64(1)
-  for done, inside in counts {
-    invariant if are_exact { product.value() == all_groups.draws_of_first(choices, done) }
-
-    product = product.mul(odds.to_nat(inside.total))
-  }
-
+  for inside in counts { product = product.mul(odds.to_nat(inside.total)) }
   product
 }
 

@@ -18,9 +18,9 @@ proof fn no_draw_without_enough_tasks(choices: Choices, people: [Size], tasks: [
   require every task in tasks { task < choices.task_count }
   claim choices.draws() == 0
 
-  rows_are_the_choices(choices)
   prove every person in people { choices.people()[person] == person }
   prove every task in tasks { choices.tasks()[task] == task }
+
   ways.counts_multiply(choices.rows(), choices.people(), choices.tasks(), people, tasks)
   ways.too_few_tasks(choices.rows(), people, tasks)
 }
@@ -56,12 +56,7 @@ proof fn the_later_parts_are_left(all: Partition, parts: Int) {
 
   decreases parts
 
-  if parts > 0 {
-    the_later_parts_are_left(all, parts - 1)
-    a_part_has_its_numbers(all, parts - 1)
-  } else {
-    prove every number in 0..all.places.size { range_list(0, all.places.size)[number] == number }
-  }
+  if parts > 0 { the_later_parts_are_left(all, parts - 1) }
 }
 
 // The ways for all but the first groups to draw among themselves.
@@ -93,11 +88,8 @@ proof fn one_more_group(groups: Groups, choices: Choices, group: Int, person: Si
   (people, tasks) = (left_after(groups.people, group), left_after(groups.tasks, group))
   (own_people, own_tasks) = (groups.people.parts[group], groups.tasks.parts[group])
   prove ways.keeps_to(choices.rows(), people, tasks, own_people, own_tasks) by {
-    rows_are_the_choices(choices)
     the_later_parts_are_left(groups.people, group)
     the_later_parts_are_left(groups.tasks, group)
-    a_part_has_its_numbers(groups.people, group)
-    a_part_has_its_numbers(groups.tasks, group)
   }
 
   ways.counts_multiply(choices.rows(), people, tasks, own_people, own_tasks)
@@ -173,17 +165,19 @@ pub proof fn a_pair_depends_on_its_group(
 
   inside = groups.draws_in(choices, group)
   elsewhere = groups.draws_of_first(choices, group) * groups.draws_after(choices, group + 1)
+
+  // The other groups multiply the total and the pair's count by the same number.
   prove choices.draws() == inside * elsewhere
-  prove choices.draws_with(person, task)
-    == groups.draws_in_with(choices, group, person, task) * elsewhere
+    and choices.draws_with(person, task)
+      == groups.draws_in_with(choices, group, person, task) * elsewhere
+
+  // Dividing the total by the group's count gives that number back.
   if inside > 0 { division_is_unique(choices.draws(), inside, elsewhere, 0) }
 }
 
 pub proof fn the_total_bounds_a_pair(choices: Choices, person: Size, task: Size) {
   require person < choices.tasks_of.size
   claim choices.draws_with(person, task) <= choices.draws()
-
-  prove choices.people()[person] == person
 
   ways.no_count_exceeds_the_total(choices.rows(), choices.people(), choices.tasks(), person, task)
 }
@@ -193,7 +187,6 @@ pub proof fn the_choices_add_up(choices: Choices, person: Size) {
   claim choices.tasks_of[person].sum(task => choices.draws_with(person, task)) == choices.draws()
 
   rows_are_the_choices(choices)
-  prove choices.people()[person] == person
   prove every task in choices.tasks_of[person] { choices.tasks()[task] == task }
   ways.counts_add_up(choices.rows(), choices.people(), choices.tasks(), person)
   ways.sum_of_part(

@@ -4,18 +4,12 @@ part of ways
 proof fn leaving_out(numbers: [Int], at: Int) {
   require has_no_repeats(numbers), 0 <= at < numbers.size
   claim all_but(numbers, numbers[at]) == numbers[..at] + numbers[at + 1..]
-
-  filter_all(numbers[..at], number => number != numbers[at])
-  filter_all(numbers[at + 1..], number => number != numbers[at])
-  prove numbers == numbers[..at] + [numbers[at]] + numbers[at + 1..]
 }
 
 pub proof fn what_is_left(numbers: [Int], left_out: Int) {
   require has_no_repeats(numbers)
   claim has_no_repeats(all_but(numbers, left_out))
   claim all_but(numbers, left_out).size == numbers.size - Int(numbers.has(left_out))
-
-  if numbers.find(left_out) is some(at) { leaving_out(numbers, at) }
 }
 
 proof fn leaving_out_two(numbers: [Int], first: Int, second: Int) {
@@ -43,17 +37,6 @@ spec fn sum_for(rows: [List<Bool>], people: [Int], tasks: [Int], person: Int) ->
 proof fn first_counts_add_up(rows: [List<Bool>], people: [Int], tasks: [Int]) {
   require has_no_repeats(people), people.size > 0
   claim count(rows, people, tasks) == sum_for(rows, people, tasks, people[0])
-
-  leaving_out(people, 0)
-  sum_same(
-    tasks,
-    task => if allows(rows, people[0], task) {
-      count(rows, people[1..], all_but(tasks, task))
-    } else {
-      0
-    },
-    task => count_with(rows, people, tasks, people[0], task),
-  )
 }
 
 // If a second person's counts add up once the first has a task, they share out that pair's count.
@@ -86,13 +69,6 @@ proof fn shared_out(
       },
       other => count_with_two(rows, people, tasks, first, task, second, other),
     )
-  } else {
-    sum_bounds(
-      tasks,
-      other => count_with_two(rows, people, tasks, first, task, second, other),
-      0,
-      0,
-    )
   }
 }
 
@@ -107,8 +83,6 @@ pub proof fn counts_add_up(rows: [List<Bool>], people: [Int], tasks: [Int], pers
   if first != person {
     // Both sums add up the ways for each two tasks of the first person's and this one's.
     what_is_left(people, first)
-    what_is_left(people, person)
-    leaving_out_two(people, first, person)
     prove every a in tasks {
       count_with(rows, people, tasks, first, a)
         == tasks.sum(b => count_with_two(rows, people, tasks, first, a, person, b))
@@ -129,12 +103,6 @@ pub proof fn counts_add_up(rows: [List<Bool>], people: [Int], tasks: [Int], pers
       } by {
         leaving_out_two(tasks, a, b)
       }
-
-      sum_same(
-        tasks,
-        a => count_with_two(rows, people, tasks, first, a, person, b),
-        a => count_with_two(rows, people, tasks, person, b, first, a),
-      )
     }
 
     sum_by_rows_or_columns(
@@ -158,9 +126,6 @@ pub proof fn no_count_exceeds_the_total(
   claim count_with(rows, people, tasks, person, task) <= count(rows, people, tasks)
 
   counts_add_up(rows, people, tasks, person)
-  if tasks.find(task) is some(at) {
-    sum_without(tasks, at, other => count_with(rows, people, tasks, person, other))
-  }
 }
 
 pub proof fn at_most_for_each_choice(rows: [List<Bool>], people: [Int], tasks: [Int], most: Int) {
@@ -169,11 +134,6 @@ pub proof fn at_most_for_each_choice(rows: [List<Bool>], people: [Int], tasks: [
   claim count(rows, people, tasks) <= most * tasks.count(task => allows(rows, people[0], task))
 
   chosen = tasks.filter(task => allows(rows, people[0], task))
-  filter_sum(
-    tasks,
-    task => allows(rows, people[0], task),
-    task => count(rows, people[1..], all_but(tasks, task)),
-  )
   sum_bounds(chosen, task => count(rows, people[1..], all_but(tasks, task)), 0, most)
 }
 
@@ -206,10 +166,7 @@ proof fn sum_without_one(numbers: [Int], number: Int, f: fn(Int) -> Int) {
   require has_no_repeats(numbers), numbers.has(number)
   claim numbers.sum(f) == all_but(numbers, number).sum(f) + f(number)
 
-  if numbers.find(number) is some(at) {
-    leaving_out(numbers, at)
-    prove numbers == numbers[..at] + [number] + numbers[at + 1..]
-  }
+  if numbers.find(number) is some(at) { leaving_out(numbers, at) }
 }
 
 pub proof fn sum_of_part(part: [Int], whole: [Int], f: fn(Int) -> Int) {
@@ -217,9 +174,7 @@ pub proof fn sum_of_part(part: [Int], whole: [Int], f: fn(Int) -> Int) {
   claim whole.sum(f) == part.sum(f)
   decreases part.size
 
-  if part.size == 0 {
-    sum_bounds(whole, f, 0, 0)
-  } else {
+  if part.size > 0 {
     what_is_left(part, part[0])
     what_is_left(whole, part[0])
     sum_without_one(part, part[0], f)
@@ -239,10 +194,7 @@ proof fn leaving_out_of_both(numbers: [Int], part: [Int], left_out: Int) {
 
   decreases numbers.size
 
-  if numbers.size > 0 {
-    leaving_out_of_both(numbers[1..], part, left_out)
-    prove numbers == [numbers[0]] + numbers[1..]
-  }
+  if numbers.size > 0 { leaving_out_of_both(numbers[1..], part, left_out) }
 }
 
 // People who keep to no more tasks than there are of them leave none of those to anyone else, so
@@ -263,19 +215,15 @@ pub proof fn counts_multiply(
 
   if some_people.size == 0 {
     filter_all(people, number => not some_people.has(number))
-    filter_all(tasks, number => not some_tasks.has(number))
   } else {
     person = some_people[0]
     rest = count(rows, other_than(people, some_people), other_than(tasks, some_tasks))
     counts_add_up(rows, people, tasks, person)
-    counts_add_up(rows, some_people, some_tasks, person)
     prove every task in some_tasks {
       count_with(rows, people, tasks, person, task)
         == rest * count_with(rows, some_people, some_tasks, person, task)
     } by {
       without_a_pair(rows, people, tasks, some_people, some_tasks, person, task)
-      what_is_left(some_people, person)
-      what_is_left(some_tasks, task)
       leaving_out_of_both(people, some_people, person)
       leaving_out_of_both(tasks, some_tasks, task)
       counts_multiply(
@@ -327,11 +275,8 @@ pub proof fn too_few_tasks(rows: [List<Bool>], people: [Int], tasks: [Int]) {
   decreases people.size
 
   prove every task in tasks { count(rows, people[1..], all_but(tasks, task)) == 0 } by {
-    what_is_left(tasks, task)
     too_few_tasks(rows, people[1..], all_but(tasks, task))
   }
-
-  at_most_for_each_choice(rows, people, tasks, 0)
 }
 
 // The same for the draws that have one pair. There are none if just one of the pair is in the part.
@@ -371,13 +316,8 @@ pub proof fn pair_counts_multiply(
       all_but(some_people, person),
       all_but(some_tasks, task),
     )
-    if not some_people.has(person) {
-      filter_all(some_people, number => number != person)
-      if some_tasks.has(task) {
-        too_few_tasks(rows, some_people, all_but(some_tasks, task))
-      } else {
-        filter_all(some_tasks, number => number != task)
-      }
+    if some_tasks.has(task) and not some_people.has(person) {
+      too_few_tasks(rows, some_people, all_but(some_tasks, task))
     }
   }
 }
@@ -427,13 +367,6 @@ proof fn alike_without_a_pair(
   )
 
   leaving_out(people, i)
-  leaving_out(other_people, i)
-  leaving_out(tasks, j)
-  leaving_out(other_tasks, j)
-  what_is_left(people, people[i])
-  what_is_left(other_people, other_people[i])
-  what_is_left(tasks, tasks[j])
-  what_is_left(other_tasks, other_tasks[j])
 }
 
 // Counts don't depend on how the people and tasks are numbered.
