@@ -48,6 +48,7 @@ fn answer(input: [u8], asked: [Text], wants_all: Bool) -> Text {
     pairs.append(found)
   }
 
+  // allow(slow-guard): it is one more pass over the pairs that were asked about.
   counted = tally.count(listed.choices, pairs) catch group {
     fail Refusal { message: report.group_too_large(listed, group) }
   }

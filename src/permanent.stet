@@ -90,6 +90,7 @@ fn count_total(matrix: Matrix) -> Count {
   claim if ryser.sums_were_right() { result == matrix.draws() }
   claim any ryser.Counter.add_up(_, _, summed_under) returned found {
     summed_under.last() == primes.spare
+      and primes.product(summed_under[..summed_under.size - 1]) > matrix.bound()
       and found.last() is some(spare)
       and (result - spare.total) % primes.spare == 0
   }
@@ -108,12 +109,17 @@ spec fn settle_counts(sums: [Sums], matrix: Matrix, asked: [Size]) -> Bool {
     and matrix.draws() < primes.product(primes.all[..sums.size])
 }
 
-// Returns the total, and the sums under enough primes for any pair's count.
+// Returns the total, and the sums under enough primes for any pair's count. Whatever the sums come
+// to, the total's primes exceed the bound.
 fn add_up(matrix: Matrix, counter: ryser.Counter, people: Size) -> (Count, List<Sums>) {
   require people <= counter.order.size
   proved require counter.matrix == matrix
   claim if ryser.sums_were_right() {
     result.0 == matrix.draws() and settle_counts(result.1, matrix, counter.order[..people])
+  }
+
+  claim any ryser.Counter.add_up(_, _, summed_under) returned _ {
+    primes.product(summed_under) > matrix.bound()
   }
 
   under = primes.enough_for(matrix.bound())
@@ -169,8 +175,8 @@ fn tasks_add_up(table: Table) -> Bool {
   every task in 0..table.rows.size { table.rows.map(counts => counts[task]).sum() == table.total }
 }
 
-// Counts again under the spare prime, with these tasks choosing the people. That's another sum, of
-// other terms. `pairs[k][person]` is then the count of the person with the kth task.
+// Counts again under the spare prime, with these tasks choosing the people. `pairs[k][person]` is
+// then the count of the person with the kth task.
 fn recount(matrix: Matrix, tasks: [Size]) -> Sums {
   var found = ryser.Counter(matrix.transposed(), tasks).add_up(tasks.size, [primes.spare])[0]
   for k, task in tasks {
