@@ -1,6 +1,10 @@
 # Notes
 
 ## Open questions about the spec
+- **Is checking each task's counts worth its time?** The owner asked for that check back, and also
+  for the speed to be kept, and I found no way to have both in full. I put the check first. Three
+  pairs take 1.4 to 2 times as long as they did without it, and one person's choices as long as
+  `--all`. A total, and `--all`, take what they did.
 - **May tasks be left over?** The spec speaks of a permanent and of a gift exchange, so a draw is
   taken to be one to one. A list with more tasks than people is refused, since in a gift exchange
   that means a misspelled name. One with fewer tasks than people simply has no draw.
@@ -16,7 +20,8 @@
 1. The total, and each pair's count, is the exact number of valid draws.
 2. Enough primes are always used for their product to exceed the bound on the count, and the bound
    is never below the count.
-3. When any draw exists, one person's pairing counts add up exactly to the total.
+3. When any draw exists, one person's pairing counts add up exactly to the total, and so do one
+   task's.
 4. A pair is called impossible only if its count is zero, and forced only if it's in every draw.
 5. The odds are exact, and rounding never makes an open pair look impossible or certain.
 6. A list or a request that can't be understood is refused, and never counted as something else.
@@ -36,5 +41,6 @@
   100% is shown as `<0.01%` or `>99.99%`.
 - With no valid draw, every pair is impossible and its odds are `-`. That answer is given for a list
   of any size.
+- If several groups are too large, the refusal names the first person in the list who's in one.
 - A group is a smallest set of people who take the same tasks between them in every draw, so a
   forced pair is a group of one.

@@ -33,7 +33,8 @@ standard input. The odds assume that every valid draw is as likely as any other,
 people pull names from a hat one after another.
 
 It exits with 0 for an answer, even of no draws, 1 for a list or a pair that it refuses, 2 for a
-wrong command line or a file that can't be read, and 3 if output was lost.
+wrong command line or a file that can't be read, and 3 if output was lost. If one of its own checks
+fails, which would be a bug, it prints no answer and exits with 101.
 
 ## How it counts
 It splits the people into independent groups (`groups.stet`), bounds each group's count
@@ -51,34 +52,61 @@ which starting the process takes 0.7 ms. `python3 bench/load.py out/draws` times
 
 | Each may draw | People | The total | Three pairs | `--all` | Memory for `--all` |
 |-|-|-|-|-|-|
-| all but their household and one other | 22 to 26 | 1.4 ms | 2.5 ms | 4 ms | 6 MB |
-| | 32 | 4 ms | 11 ms | 24 ms | 19 MB |
-| a scattered third to a half | 22 to 26 | 1.3 ms | 1.9 ms | 3 ms | 4 MB |
-| | 28 | 3 ms | 6 ms | 13 ms | 5 MB |
-| | 32 | 27 ms | 75 ms | 210 ms | 5 MB |
+| all but their household and one other | 22 to 26 | 1.4 ms | 3.8 ms | 4 ms | 6 MB |
+| | 32 | 4 ms | 22 ms | 24 ms | 19 MB |
+| a scattered third to a half | 22 to 26 | 1.3 ms | 2.6 ms | 3 ms | 4 MB |
+| | 28 | 3 ms | 10 ms | 13 ms | 5 MB |
+| | 32 | 27 ms | 135 ms | 210 ms | 5 MB |
+
+Asking about all of one person's choices takes about as long as `--all`, since checking their tasks'
+counts takes everyone's.
 
 The slowest lists are dense, but have too little structure to merge. At 32 people those take 0.1 s
 for the total and over 3 s for `--all`. A list that merges poorly can need over 50 MB, and more with
 more cores. Without AVX-512, a walk takes a little over twice as long.
 
 ## What's proved, checked and tested
-**Proved:**
-- A group's bound is never below its true number of draws.
-- The product of the primes that are chosen for a bound always exceeds it.
-- A number below that product is rebuilt exactly from its remainders. So if Ryser's sum gives the
-  right remainders, a group's total and each of its pairs' counts are exact.
-- Given a pair's count in its group and the group's total, the pair is classed as impossible just if
-  its count is zero, and as forced just if there's a draw and the pair is in all of them. Any other
-  chance is right to the nearest 0.01%, and is never rounded to 0% or 100%.
+`src/ways.stet` defines a count of draws. The proofs start from the list as it was read, and end at
+the numbers that are handed to the report.
 
-**Checked as it runs,** which stops rather than print a wrong answer:
-- For each pair that's asked about, its person's counts within their group add up to the group's
-  total, and so do its task's.
-- A group's total that has no pairs to add up to it is confirmed under a spare prime.
+**Proved, if Ryser's sum gave the right remainders** (`ryser.sums_were_right`), which is only
+tested:
+- The whole list's total and each pair's count are exact (`tally.count`). That covers the product of
+  the groups, the zero for a pair across groups, and the answer that there's no draw.
+- The primes for a group's total, and those for its pairs, always have a product above the true
+  count, whether they're chosen from the bound or from the total.
+- One person's counts add up exactly to the total.
+- A pair is called impossible just if its count is zero, and forced just if there's a draw and the
+  pair is in all of them. The odds equal its count over the total. Any other chance is right to the
+  nearest 0.01%, and is never rounded to 0% or 100%.
+
+**Proved outright:**
+- A group's bound is never below its true number of draws, and its total is summed under primes
+  whose product exceeds the bound.
+- The limits on runs, chunks, digits and primes keep the largest sums and products that they allow
+  in the range where floats are exact (the lemmas named `…_stay_exact`). That's arithmetic on the
+  code's constants. That the loops keep to those limits is only tested.
+- A list of up to 32 people is never refused for the size of a group.
+
+**Checked as it runs,** which stops rather than print a wrong answer. The proofs above rest on the
+first three, and each has a claim that fails if it's left out. It's only tested that they never stop
+a good run.
+- The groups have each person and task once, and can be put in an order in which nobody may take a
+  later group's task.
+- If there's said to be no draw, some people have too few choices between them.
 - A reduced fraction equals the pair's count in its group over the group's total.
+- For each pair that's asked about inside a group, its person's counts add up exactly to the group's
+  total, and its task's counts are checked too. Usually everyone's pairs are counted, and every
+  task's must add up. If a walk is asked for only a few pairs, it's instead counted again from the
+  tasks' side, under a spare prime. That has to confirm the total, each of those pairs' counts, and
+  the sum of each of their tasks'.
+- The total of a group that has no pair asked about is confirmed under the spare prime. That catches
+  floats that lose a bit, but can miss a slip that's the same under every prime, such as a term that
+  the sieve drops.
 
 **Only tested:** that Ryser's sum gives the right remainders in each of the three ways, which for
-merging and walking rests on their floating-point arithmetic being exact; the split into groups, and
-multiplying their counts together; reading the list; and the printed text. The tests compare these
-with a plain count by subsets on random lists, merging with walking, and the built program with
-known counts for groups of up to 32 people (the scripts in `test/`).
+merging and walking includes the floats' rounding; that the groups are the smallest; that fractions
+are in their lowest terms; reading the list and the requests; and writing the numbers out as text.
+The tests compare these with a plain count by subsets on random lists, merging with walking, and the
+floats with integers on the worst values that their limits allow. The scripts in `test/` compare the
+built program with known counts for groups of up to 32 people, both merged and walked.
