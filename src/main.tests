@@ -138,6 +138,17 @@ test "a mistake in the list is refused" with scenarios {
   })
 }
 
+test "a stray line break or control character is refused" with scenarios {
+  stray = "this has a control character, or a line break other than LF or CR LF"
+  with_tool(() => {
+    expect run_command("-", input: "A: x\nB: y\n# Added later\rA: y\rB: x\r")
+      == refused("line 3: {stray}")
+
+    // This is UTF-16 with no byte order mark.
+    expect run_command("-", input: "\0A\0:\0x\0\n\0B\0:\0x") == refused("line 1: {stray}")
+  })
+}
+
 test "a group that's too large is refused" with scenarios {
   ring = List.filled_by(33, person => "p{person}: t{person}, t{(person + 1) % 33}").join("\n")
   with_tool(() => {
