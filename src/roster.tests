@@ -41,3 +41,52 @@ test "a list reads back as the pairs that were written" (sample: Sample) {
   expect roster.choices.tasks_of.map(tasks => tasks.map(task => roster.tasks.spellings[task]))
     == written
 }
+
+const neighbors = """
+  # Our street
+  Ann Lee: Bob, Zo\u{eb}
+
+  # New this year
+  Bob: Ann Lee
+  Zoe\u{308}: Bob, Ann Lee
+  Di:
+  # Also: Bob
+  Bob: Zo\u{eb}
+  """
+
+fn chars_where(is_wanted: fn(Char) -> Bool) -> List<Char> {
+  var found = List<Char>()
+  for code in 0..=u32(0x10_ffff) {
+    if Char.of(code) is some(char) and is_wanted(char) { found.push(char) }
+  }
+
+  found
+}
+
+// Each way to put the character into the text, or in place of one `replaced`.
+fn placings(text: Str, added: Char, replaced: Char? = none) -> List<Text> {
+  var found: List<Text> = ["{text}{added}"], at = 0
+  for char in text.chars {
+    found.push("{text[..at]}{added}{text[at..]}")
+    if char == replaced {
+      found.push("{text[..at]}{added}{text[at + char.utf8_size()..]}")
+    }
+
+    at += char.utf8_size()
+  }
+
+  found
+}
+
+test "with any stray line break or control character, a list reads the same or is refused" {
+  meant = parse(neighbors).choices
+  strays = chars_where(char => ["Cc", "Zl", "Zp"].has(unicode.category(char).label))
+  expect strays.size == 67
+
+  for stray in strays.filter(char => char is not '\t' | '\n') {
+    for text in placings(neighbors, stray, replaced: '\n') {
+      found = parse(text) catch :bad_line(_, _) { continue }
+      expect found.choices == meant
+    }
+  }
+}
