@@ -30,6 +30,8 @@
 - Names that differ only in case, in spaces at either end or in how an accent was typed are the
   same name, which is printed as it was first spelled among the people, or among the tasks.
 - A name can't hold a colon or a comma. A blank name, as after a trailing comma, is refused.
+- A line ends with LF or CR LF. One with another line break or a control character inside it, other
+  than a tab, is refused, even if it's a comment.
 - A line that begins with `#` is a comment. Anywhere else, `#` is part of a name.
 - A person may have several lines, which add up. A pair that's listed twice counts once.
 - Only the listed pairs are allowed, so someone may draw themselves just if their line says so.

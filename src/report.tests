@@ -62,7 +62,7 @@ const odd_names: List<Text> = [
   "x \u{200e}",
   "\u{200f}",
   "a|",
-  "\u{1b}[1m\r!",
+  "\u{202e}[1m!",
   "Maximiliana",
 ]
 

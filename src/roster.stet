@@ -19,6 +19,7 @@ pub data Roster { people: Names, tasks: Names, choices: Choices }
 
 pub table LineProblem | message: Str {
   not_utf8            | "this isn't UTF-8 text"
+  stray_control       | "this has a control character, or a line break other than LF or CR LF"
   no_colon            | "expected a person, a colon and their choices, as in `Ann: Bob, Cy`"
   many_colons         | "a line may have only one colon"
   many_people         | "a line may have only one person before its colon"
@@ -62,6 +63,7 @@ pub fn parse(input: [u8]) -> Roster {
 // Returns a person and their choices, or none for a blank line or a comment.
 fn parse_line(bytes: [u8]) -> (Str, List<Str>)? {
   line = unicode.trim(bytes.utf8() else fail LineProblem.not_utf8)
+  if line.chars.any(char => is_stray_control(char)) { fail LineProblem.stray_control }
   if line.is_empty() or line.starts_with("#") { return none }
 
   (person, some(choices)) = line.cut(':') else fail LineProblem.no_colon
@@ -70,6 +72,12 @@ fn parse_line(bytes: [u8]) -> (Str, List<Str>)? {
 
   if choices.is_empty() { return (parse_name(person), []) }
   (parse_name(person), choices.split(',').map(choice => parse_name(choice)))
+}
+
+// An editor may show one of these as the end of a line, or not at all, so there's no telling what
+// was meant. Even a comment could hide someone's choices behind one.
+fn is_stray_control(char: Char) -> Bool {
+  char != '\t' and char is '\0'..='\u{1f}' | '\u{7f}'..='\u{9f}' | '\u{2028}' | '\u{2029}'
 }
 
 fn parse_name(text: Str) -> Str {
