@@ -149,6 +149,21 @@ test "a stray line break or control character is refused" with scenarios {
   })
 }
 
+test "a character that can't be seen doesn't change the count" with scenarios {
+  with_tool(() => {
+    // Two files were joined, and each began with a byte order mark.
+    expect run_command("-", input: "\u{feff}A: x\nB: y\n\u{feff}A: y\nB: x\n")
+      == CommandResult { stdout: "2 people, 2 tasks\nValid draws: 2\n" }
+
+    for pasted in ["wash up\u{200e}", "wash\u{a0}up"] {
+      expect run_command("-", input: "A: wash up\nB: {pasted}")
+        == CommandResult { stdout: "2 people, 1 task\nValid draws: 0\n" }
+    }
+
+    expect run_command("-", input: "A: x\nB: x,\u{200b}") == refused("line 2: a name is missing")
+  })
+}
+
 test "a group that's too large is refused" with scenarios {
   ring = List.filled_by(33, person => "p{person}: t{person}, t{(person + 1) % 33}").join("\n")
   with_tool(() => {
