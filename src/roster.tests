@@ -91,3 +91,45 @@ test "with any stray line break or control character, a list reads the same or i
     }
   }
 }
+
+fn expect_same_list(text: Str, meant: Roster) {
+  found = parse(text)
+  expect found.choices == meant.choices
+
+  // A request may be spelled either way too.
+  for (names, others) in [(found.people, meant.people), (found.tasks, meant.tasks)] {
+    for number, spelling in names.spellings {
+      expect others.find(spelling) == number and names.find(others.spellings[number]) == number
+    }
+  }
+}
+
+test "a list reads the same with any invisible character, wherever it is" {
+  meant = parse(neighbors)
+  invisibles = chars_where(char => {
+    unicode.is_default_ignorable(char) and unicode.category(char).label != "Cn"
+  })
+
+  expect invisibles.has('\u{feff}')
+
+  // Tags can be seen, as part of a flag.
+  for invisible in invisibles.filter(char => char is not '\u{e0020}'..='\u{e007f}') {
+    for text in placings(neighbors, invisible) { expect_same_list(text, meant) }
+  }
+}
+
+test "a list reads the same with any kind of space, and any number" {
+  meant = parse(neighbors)
+  for space in chars_where(char => char == '\t' or unicode.category(char).label == "Zs") {
+    for gap in ["{space}", "{space} ", " \u{200b}{space}"] {
+      expect_same_list(neighbors.replace(" ", gap), meant)
+    }
+  }
+}
+
+test "names that look different stay apart" {
+  england = "\u{1f3f4}\u{e0067}\u{e0062}\u{e0065}\u{e006e}\u{e0067}\u{e007f}"
+  wales = "\u{1f3f4}\u{e0067}\u{e0062}\u{e0077}\u{e006c}\u{e0073}\u{e007f}"
+  names: List<Text> = ["Jo Ann", "Joann", "Jo-Ann", "\u{2764}\u{fe0f}", england, wales]
+  expect parse(names.map(name => "{name}:").join("\n")).people.spellings == names
+}
