@@ -27,8 +27,11 @@
 6. A list or a request that can't be understood is refused, and never counted as something else.
 
 ## Other rules
-- Names that differ only in case, in spaces at either end or in how an accent was typed are the
-  same name, which is printed as it was first spelled among the people, or among the tasks.
+- Names that differ only in case, in the kind or number of spaces around their words or in how an
+  accent was typed are the same name, which is printed as it was first spelled among the people, or
+  among the tasks.
+- An invisible character, such as a byte order mark, a direction mark or a joiner, makes no
+  difference to what a list or a request means.
 - A name can't hold a colon or a comma. A blank name, as after a trailing comma, is refused.
 - A line ends with LF or CR LF. One with another line break or a control character inside it, other
   than a tab, is refused, even if it's a comment.

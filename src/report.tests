@@ -60,7 +60,7 @@ const odd_names: List<Text> = [
   "\u{5c71}\u{7530}\u{592a}\u{90ce}",
   "a\tb",
   "x \u{200e}",
-  "\u{200f}",
+  "\u{301}\u{200f}",
   "a|",
   "\u{202e}[1m!",
   "Maximiliana",

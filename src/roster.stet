@@ -6,13 +6,30 @@ import ./ways
 // Names, numbered in the order that they first appear, and spelled as they were then.
 pub type Names { pub readonly spellings: List<Text> = [], numbers: Map<Text, Size> = Map() }
 
-pub fn Names.find(self, name: Str) -> Size? { @numbers.get(unicode.name_key(name)) }
+pub fn Names.find(self, name: Str) -> Size? { @numbers.get(key_of(name)) }
 
 fn Names.find_or_add(edit self, name: Str) -> Size {
-  number = @numbers.get_or_insert(unicode.name_key(name), @spellings.size)
+  number = @numbers.get_or_insert(key_of(name), @spellings.size)
   if number == @spellings.size { @spellings.push(name) }
   number
 }
+
+// Names have the same key if they differ only in case, in how an accent was typed, in invisible
+// characters, or in the kind and number of spaces around their words.
+fn key_of(name: Str) -> Text {
+  if name.bytes.all(byte => byte is '!'..='~') { return unicode.name_key(name) }  // For speed.
+
+  visible = unicode.split_where(name, char => is_invisible(char)).join("")
+  unicode.name_key(unicode.words(visible).join(" "))
+}
+
+// Such as a byte order mark or a direction mark, which come with joined files and pasted text. Tags
+// don't count, since they're what tells some flags apart.
+fn is_invisible(char: Char) -> Bool {
+  unicode.is_default_ignorable(char) and char is not '\u{e0020}'..='\u{e007f}'
+}
+
+fn is_blank(char: Char) -> Bool { char.is_space() or is_invisible(char) }
 
 // In a gift exchange, a name is both a person and a task, and has a number as each.
 pub data Roster { people: Names, tasks: Names, choices: Choices }
@@ -31,8 +48,6 @@ pub type ListError =
   | nobody
   | spare_tasks(people: Names, tasks: Names)
 
-const byte_order_mark = "\u{feff}"
-
 pub fn parse(input: [u8]) -> Roster {
   // A pair that's listed twice is still printed once, so it can't be added up twice.
   claim if succeeds {
@@ -40,7 +55,7 @@ pub fn parse(input: [u8]) -> Roster {
   }
 
   var people = Names {}, tasks = Names {}, allowed = List<Set<Size>>()
-  for index, line in (input.strip_prefix(byte_order_mark) else input).split('\n').list() {
+  for index, line in input.split('\n').list() {
     entry = parse_line(line) catch problem { fail ListError.bad_line(index + 1, problem) }
     (name, choices) = entry else continue
     person = people.find_or_add(name)
@@ -62,7 +77,8 @@ pub fn parse(input: [u8]) -> Roster {
 
 // Returns a person and their choices, or none for a blank line or a comment.
 fn parse_line(bytes: [u8]) -> (Str, List<Str>)? {
-  line = unicode.trim(bytes.utf8() else fail LineProblem.not_utf8)
+  text = unicode.trim(bytes.utf8() else fail LineProblem.not_utf8)
+  (_, line) = unicode.split_prefix_where(text, char => is_blank(char))
   if line.chars.any(char => is_stray_control(char)) { fail LineProblem.stray_control }
   if line.is_empty() or line.starts_with("#") { return none }
 
@@ -70,7 +86,7 @@ fn parse_line(bytes: [u8]) -> (Str, List<Str>)? {
   if choices.has(':') { fail LineProblem.many_colons }
   if person.has(',') { fail LineProblem.many_people }
 
-  if choices.is_empty() { return (parse_name(person), []) }
+  if choices.chars.all(char => is_blank(char)) { return (parse_name(person), []) }
   (parse_name(person), choices.split(',').map(choice => parse_name(choice)))
 }
 
@@ -81,7 +97,6 @@ fn is_stray_control(char: Char) -> Bool {
 }
 
 fn parse_name(text: Str) -> Str {
-  name = unicode.trim(text)
-  if name.is_empty() { fail LineProblem.blank_name }
-  name
+  if text.chars.all(char => is_blank(char)) { fail LineProblem.blank_name }
+  unicode.trim(text)
 }

@@ -21,7 +21,7 @@ test "a line that can't be understood is refused, with its number" {
   expect parse("A: x\n\nB x") fails :bad_line(3, :no_colon)
   expect parse("A: x B: y") fails :bad_line(1, :many_colons)
   expect parse("A, B: x, y") fails :bad_line(1, :many_people)
-  expect parse(each(": x", "A: x,", "A: x, , y")) fails :bad_line(1, :blank_name)
+  expect parse(each(": x", "A: x,", "A: x, , y", "\u{200f}: x")) fails :bad_line(1, :blank_name)
   expect parse("\u{1b}[1m\r!: x") fails :bad_line(1, :stray_control)
   expect parse(['A', ':', 0xff]) fails :bad_line(1, :not_utf8)
 }
