@@ -219,3 +219,12 @@ test "a damaged list is answered or refused, without a panic or a hang" (
 
   expect not text.is_empty()
 }
+
+test "one long name doesn't take its length in memory for everyone" {
+  // The boss's commas were left out, so all those choices are one name.
+  var input = "boss: {List.filled_by(3_000, task => "t{task}").join(" ")}\n"
+  for person in 0..3_000 { input.add("p{person}: t{person}\n") }
+
+  limits = tasks.Limits { memory: 1 << 24 }
+  expect tasks.isolated(limits: limits, () => answer(input, ["boss"], false)).ends_with("forced\n")
+}
