@@ -228,3 +228,16 @@ test "one long name doesn't take its length in memory for everyone" {
   limits = tasks.Limits { memory: 1 << 24 }
   expect tasks.isolated(limits: limits, () => answer(input, ["boss"], false)).ends_with("forced\n")
 }
+
+test "a list of small groups takes memory in proportion to what's read and printed" {
+  long = "x".repeat(20_000)
+  (person, task) = each(("{long}", "t"), ("p", "{long}"), ("p", "t"))
+  var input = "{person}: {task}\n"
+  family = each(1, 2)
+  for other in 0..1_000 { input.add("p{other}: t{other}, t{other ^ (family - 1)}\n") }
+
+  asked: List<Text> = each([], [person], ["p0"], ["p0:{task}", "{person}:t0", "p1"])
+  output = answer(input, asked, false)
+  limits = tasks.Limits { memory: 200 * (input.size + output.size) }
+  expect tasks.isolated(limits: limits, () => answer(input, asked, false)) == output
+}
