@@ -45,14 +45,14 @@ type NameColumn { heading: Text, cells: List<Text> }
 
 // Measuring a name is slow, so each one that's shown is laid out once, in a table of its own.
 fn padded_names(heading: Str, names: Names, shown: [Size]) -> NameColumn {
-  var rows: List<List<Text>> = List.filled(names.spellings.size, ["", "|"])
-  for number in shown {
-    if rows[number][0].is_empty() { rows[number][0] = names.spellings[number] }
-  }
+  numbers = Set.of(shown).keys()
+  var rows: List<List<Text>> = [[heading, "|"]]
+  for number in numbers { rows.push([names.spellings[number], "|"]) }
 
-  rows.push([heading, "|"])
-  var cells: List<Text> = unicode.format_table(rows, []).lines().map(line => line.trim_suffix("|"))
-  NameColumn { heading: cells.remove(names.spellings.size), cells }
+  padded: List<Text> = unicode.format_table(rows, []).lines().map(line => line.trim_suffix("|"))
+  var cells: List<Text> = List.filled(names.spellings.size, "")
+  for row, number in numbers { cells[number] = padded[row + 1] }
+  NameColumn { heading: padded[0], cells }
 }
 
 const figure_columns = 3
