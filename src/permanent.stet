@@ -20,6 +20,16 @@ pub fn count(matrix: Matrix, wanted: [Pair]) -> Counts {
   // If the remainders are right, so are the counts. None wraps around the primes' product.
   claim if ryser.sums_were_right() { result.are_exact(matrix, wanted) }
 
+  // Whatever the remainders come to, the total is summed under enough primes for the bound. With no
+  // pairs to add up to it, the spare prime has to confirm it too.
+  claim any ryser.Counter.add_up(_, _, summed_under) returned found {
+    if wanted.is_empty() {
+      is_confirmed_total(result.total, matrix, summed_under, found)
+    } else {
+      primes.product(summed_under) > matrix.bound()
+    }
+  }
+
   // No pair's count is given out until its task's counts have been added up too.
   claim wanted.is_empty()
     or (any tasks_add_up(checked) returned true {
@@ -89,10 +99,7 @@ fn count_people(matrix: Matrix, counter: ryser.Counter, people: Size) -> Table {
 fn count_total(matrix: Matrix) -> Count {
   claim if ryser.sums_were_right() { result == matrix.draws() }
   claim any ryser.Counter.add_up(_, _, summed_under) returned found {
-    summed_under.last() == primes.spare
-      and primes.product(summed_under[..summed_under.size - 1]) > matrix.bound()
-      and found.last() is some(spare)
-      and (result - spare.total) % primes.spare == 0
+    is_confirmed_total(result, matrix, summed_under, found)
   }
 
   var sums = ryser.Counter(matrix, []).add_up(0, primes.enough_for(matrix.bound()) + [primes.spare])
@@ -100,6 +107,20 @@ fn count_total(matrix: Matrix) -> Count {
   total = rebuild_total(matrix, [], sums)
   if not primes.spare_confirms(spare.total, total) { panic("the spare prime confirms the total") }
   total
+}
+
+// Whether these are sums under enough primes for the bound, and then one under the spare prime that
+// agrees with the total.
+spec fn is_confirmed_total(
+  total: Count,
+  matrix: Matrix,
+  under: [primes.Prime],
+  sums: [Sums],
+) -> Bool {
+  under.last() == primes.spare
+    and primes.product(under[..under.size - 1]) > matrix.bound()
+    and sums.last() is some(spare)
+    and (total - spare.total) % primes.spare == 0
 }
 
 // Whether these sums are right, and are under enough primes to tell any two possible counts apart.

@@ -29,7 +29,13 @@ pub fn count(choices: Choices, pairs: [Pair]) -> Tally {
   }
 
   claim if succeeds and ryser.sums_were_right() { result.is_exact(choices, pairs) }
-  claim if choices.tasks_of.size <= matrix.max_size { succeeds }
+
+  // The limit is spelled out, so that lowering `matrix.max_size` would break these.
+  claim if choices.tasks_of.size <= 32 { succeeds }
+  claim if fails {
+    last groups.split(choices) returned some(found)
+      and found.people.parts.any(members => members.size > 32)
+  }
 
   all_groups = groups.split(choices) else {
     prove every pair in pairs { choices.draws_with(pair.person, pair.task) == 0 } by {
@@ -78,6 +84,9 @@ pub proof fn a_persons_counts_add_up(
 // The refusal names the group of the first person who's in one that's too large.
 fn refuse_large_groups(all_groups: Groups) {
   claim if all_groups.people.places.size <= matrix.max_size { succeeds }
+  claim if fails {
+    all_groups.people.parts.any(members => members.size > matrix.max_size)
+  }
 
   for place in all_groups.people.places {
     members = all_groups.people.parts[place.part]

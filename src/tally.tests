@@ -44,6 +44,12 @@ test "a group that's too large is refused, unless there's no draw at all" {
   expect count_rows(rows_where(40, (person, _) => person > 0), []).total.is_zero()
 }
 
+test "groups of the largest size are counted in a longer list" {
+  // Each of the two rings can draw in two ways.
+  rows = rows_where(64, (person, task) => task == person or task == (person + 2) % 64)
+  expect count_rows(rows, []).total == Nat.from_u64(4)
+}
+
 test "a long list is counted if most of its pairs can't be drawn" {
   expect count_rows(rows_where(60, (person, task) => task >= person), []).total == Nat.from_u64(1)
 }
