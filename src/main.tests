@@ -48,6 +48,25 @@ test "it prints the odds of the pairs and people that are asked about" with scen
   })
 }
 
+const example: [u8] = embed "../examples/office.txt"
+
+test "the example prints what README.md shows" with scenarios {
+  expected = """
+    6 people, 6 tasks, 2 independent groups
+    Valid draws: 16
+
+    Person  Task  Draws  Odds      Chance
+    Ann     Cy        8   1/2      50.00%
+    Ann     Di        8   1/2      50.00%
+    Ann     Ed        0   0/1  impossible
+    Flo     Ed       16   1/1      forced
+
+    """
+  with_tool(() => {
+    expect run_command("- Ann Flo:Ed", input: example) == CommandResult { stdout: expected }
+  })
+}
+
 test "it points out forced pairs, and allowed ones that can't be drawn" with scenarios {
   expected = """
     3 people, 3 tasks, 2 independent groups

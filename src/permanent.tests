@@ -113,3 +113,36 @@ test "a few pairs of a list that's walked get the plain counts, and pass their r
   expect count(Matrix { rows }, wanted).pairs
     == wanted.map(pair => Count(plain.count_pair_draws(rows, pair.person, pair.task)))
 }
+
+type LargeSize = Int where 13 <= it <= 24
+
+test "up to two dozen people get the plain counts, if their tasks are of a few kinds" (
+  size: LargeSize,
+  seed: u32,
+  is_transposed: Bool,
+) {
+  var rng = random.new(seed)
+  tenths = 6 + rng.below(4)
+  kinds = List.filled_by(size, _ => min(rng.below(5), rng.below(5)))
+  by_kind = List.filled_by(size, _ => List.filled_by(5, _ => rng.below(10) < tenths))
+  (person, task) = (rng.below(size), rng.below(size))
+
+  var supply = List.filled_by(5, kind => Int(kinds.count(other => other == kind)))
+  total = plain.count_draws_by_kind(by_kind, supply)
+  supply[kinds[task]] -= 1
+  others = plain.count_draws_by_kind(by_kind[..person] + by_kind[person + 1..], supply)
+
+  var square = Matrix { rows: rows_where(size, (row, column) => by_kind[row][kinds[column]]) }
+  var wanted: List<Pair> = [Pair { person, task }]
+  if is_transposed {
+    (square, wanted) = (square.transposed(), [Pair { person: task, task: person }])
+  }
+
+  if rng.below(2) == 0 {
+    wanted += everyone(size).map(other => Pair { person: other, task: other })
+  }
+
+  counted = count(square, wanted)
+  expect count(square, []).total == total and counted.total == total
+  expect counted.pairs[0] == if by_kind[person][kinds[task]] { others } else { 0 }
+}

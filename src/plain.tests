@@ -77,3 +77,28 @@ pub fn households(size: Size, seed: Int) -> List<List<Bool>> {
   rng.shuffle(edit last_year)
   rows_where(size, (person, task) => homes[person] != homes[task] and task != last_year[person])
 }
+
+// Counts the draws where the tasks are of a few kinds, and `rows[person][kind]` allows all of a
+// kind or none. `supply` has the number of each kind. This is quick for far more people than the
+// above.
+pub fn count_draws_by_kind(rows: [List<Bool>], supply: List<Int>) -> i128 {
+  var ways = Map.of_pairs([(supply, i128(1))])
+  for row in rows {
+    var next = Map<List<Int>, i128>()
+    for left, count in ways {
+      for kind, is_allowed in row {
+        if not is_allowed or left[kind] == 0 { continue }
+
+        var fewer = copy left
+        fewer[kind] -= 1
+        next.get_or_insert(fewer, 0) += count * left[kind]
+      }
+    }
+
+    ways = next
+  }
+
+  ways.values().first() else 0
+}
+
+expect count_draws_by_kind([[true, false], [true, true], [true, true]], [2, 1]) == 4
