@@ -1,6 +1,14 @@
 # Notes
 
 ## Open questions about the spec
+- **In a gift exchange, should every choice have to be a person?** Tasks may have any names, so a
+  typing mistake is refused only if it leaves more tasks than people. With the commas left out, as
+  in `Ann: Bob Cy`, each line has one task of its own, and the answer is one draw. Refusing that
+  would take an option or a rule that says when the tasks are the people.
+- **Should a total by itself be checked as closely as pairs are?** Its spare prime wouldn't notice a
+  walk that skipped some terms. Counting one person's pairs too, and adding them up, nearly always
+  would. That costs next to nothing at 24 people, but makes a walk for the total 2.5 to 4 times as
+  long at 30 to 32, so it isn't done.
 - **Is checking each task's counts worth its time?** The owner asked for that check back, and also
   for the speed to be kept, and I found no way to have both in full. I put the check first. Three
   pairs take 1.4 to 2 times as long as they did without it, and one person's choices as long as

@@ -62,8 +62,8 @@ Asking about all of one person's choices takes about as long as `--all`, since c
 counts takes everyone's.
 
 The slowest lists are dense, but have too little structure to merge. At 32 people those take 0.1 s
-for the total and over 3 s for `--all`. A list that merges poorly can need over 50 MB, and more with
-more cores. Without AVX-512, a walk takes a little over twice as long.
+for the total, and from 3 s to over 8 s for `--all`. A list that merges poorly can need over 250 MB
+for `--all`, and more with more cores. Without AVX-512, a walk takes a little over twice as long.
 
 ## What's proved, checked and tested
 `src/ways.stet` defines a count of draws. The proofs start from the list as it was read, and end at
@@ -86,11 +86,12 @@ tested:
 - The limits on runs, chunks, digits and primes keep the largest sums and products that they allow
   in the range where floats are exact (the lemmas named `…_stay_exact`). That's arithmetic on the
   code's constants. That the loops keep to those limits is only tested.
-- A list of up to 32 people is never refused for the size of a group.
+- A list of up to 32 people is never refused for the size of a group. A longer one is refused for
+  that only if one of the groups that were found has over 32.
 
 **Checked as it runs,** which stops rather than print a wrong answer. The proofs above rest on the
 first three, and each has a claim that fails if it's left out. It's only tested that they never stop
-a good run.
+a good run, and that the check of the tasks' counts compares the right numbers.
 - The groups have each person and task once, and can be put in an order in which nobody may take a
   later group's task.
 - If there's said to be no draw, some people have too few choices between them.
@@ -102,11 +103,13 @@ a good run.
   the sum of each of their tasks'.
 - The total of a group that has no pair asked about is confirmed under the spare prime. That catches
   floats that lose a bit, but can miss a slip that's the same under every prime, such as a term that
-  the sieve drops.
+  the sieve drops. It isn't a second count for a group of up to eight, whose one exact sum serves
+  for every prime.
 
 **Only tested:** that Ryser's sum gives the right remainders in each of the three ways, which for
 merging and walking includes the floats' rounding; that the groups are the smallest; that fractions
 are in their lowest terms; reading the list and the requests; and writing the numbers out as text.
-The tests compare these with a plain count by subsets on random lists, merging with walking, and the
-floats with integers on the worst values that their limits allow. The scripts in `test/` compare the
-built program with known counts for groups of up to 32 people, both merged and walked.
+The tests compare these with plain counts on random lists of up to 12 people, or 24 if the tasks are
+of a few kinds. They also compare merging with walking, and the floats with integers on the worst
+values that their limits allow. The scripts in `test/` compare the built program with known counts
+for groups of up to 32 people, both merged and walked.
