@@ -1,5 +1,6 @@
 import random
 import ./plain { Sample, everyone, rows_where }
+import ./walk
 
 fn table_for(matrix: Matrix, asked: [Size]) -> Table {
   count_people(matrix, ryser.Counter(matrix, asked), asked.size)
@@ -145,4 +146,16 @@ test "up to two dozen people get the plain counts, if their tasks are of a few k
   counted = count(square, wanted)
   expect count(square, []).total == total and counted.total == total
   expect counted.pairs[0] == if by_kind[person][kinds[task]] { others } else { 0 }
+
+  // Such lists nearly always merge, so this one is walked too, with the pair's row first.
+  var rows = square.bit_rows()
+  rows.swap(0, wanted[0].person)
+  for k, walked in walk.add_up(rows, 1, primes.all) {
+    expect (walked.total - total) % primes.all[k] == 0
+    if by_kind[person][kinds[task]] {
+      expect (walked.pairs[0][wanted[0].task] - others) % primes.all[k] == 0
+    }
+  }
+
+  expect (walk.add_up(rows, 0, [primes.spare])[0].total - total) % primes.spare == 0
 }
