@@ -77,17 +77,27 @@ pub fn parse(input: [u8]) -> Roster {
 
 // Returns a person and their choices, or none for a blank line or a comment.
 fn parse_line(bytes: [u8]) -> (Str, List<Str>)? {
+  (person, choices) = split_at_colon(try line_text(bytes)) else fail LineProblem.no_colon
+  (parse_name(person), choices)
+}
+
+// Returns what a line says, or none for a blank line or a comment.
+fn line_text(bytes: [u8]) -> Str? {
   text = unicode.trim(bytes.utf8() else fail LineProblem.not_utf8)
   (_, line) = unicode.split_prefix_where(text, char => is_blank(char))
   if line.chars.any(char => is_stray_control(char)) { fail LineProblem.stray_control }
   if line.is_empty() or line.starts_with("#") { return none }
+  line
+}
 
-  (person, some(choices)) = line.cut(':') else fail LineProblem.no_colon
-  if choices.has(':') { fail LineProblem.many_colons }
-  if person.has(',') { fail LineProblem.many_people }
+// Returns the text before the colon and the names after it, or none if there's no colon.
+fn split_at_colon(line: Str) -> (Str, List<Str>)? {
+  (heading, some(names)) = line.cut(':') else return none
+  if names.has(':') { fail LineProblem.many_colons }
+  if heading.has(',') { fail LineProblem.many_people }
 
-  if choices.chars.all(char => is_blank(char)) { return (parse_name(person), []) }
-  (parse_name(person), choices.split(',').map(choice => parse_name(choice)))
+  if names.chars.all(char => is_blank(char)) { return (heading, []) }
+  (heading, names.split(',').map(name => parse_name(name)))
 }
 
 // An editor may show one of these as the end of a line, or not at all, so there's no telling what
