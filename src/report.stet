@@ -161,7 +161,16 @@ pub fn list_error(error: ListError) -> Text {
     :bad_line(number, problem) => "line {number}: {problem.message}"
     :nobody => "the list has nobody in it"
     :spare_tasks(people, tasks) => spare_tasks(people, tasks)
+    :introduced_twice(number, name) => "line {number}: \"{name}\" is introduced twice"
+    :not_introduced(number, name) => "line {number}: {not_introduced(name)}"
+    :too_many_people(count) => "the exchange introduces {count.with_commas()} people, "
+      + "and the most that it may is {roster.max_introduced.with_commas()}"
+    :nobody_takes_part => "nobody takes part in the exchange"
   }
+}
+
+fn not_introduced(name: Str) -> Text {
+  "\"{name}\" isn't introduced on any `people:` or `household:` line"
 }
 
 fn spare_tasks(people: Names, tasks: Names) -> Text {

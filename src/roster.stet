@@ -1,5 +1,8 @@
-// Reads the organizer's list, which has a line such as `Ann: Bob, Cy` for each person.
+// Reads the organizer's list. A plain one has a line such as `Ann: Bob, Cy` for each person.
+part roster_exchange
+
 import unicode
+import ./exchange { Exchange, Rule }
 import ./groups { Choices }
 import ./ways
 
@@ -38,6 +41,7 @@ pub table LineProblem | message: Str {
   not_utf8            | "this isn't UTF-8 text"
   stray_control       | "this has a control character, or a line break other than LF or CR LF"
   no_colon            | "expected a person, a colon and their choices, as in `Ann: Bob, Cy`"
+  unknown_form        | "expected `people:`, `household:`, `apart:`, `away:`, `NAME never:` or `NAME only:`"
   many_colons         | "a line may have only one colon"
   many_people         | "a line may have only one person before its colon"
   blank_name          | "a name is missing"
@@ -47,6 +51,10 @@ pub type ListError =
   | bad_line(number: Int, problem: LineProblem)
   | nobody
   | spare_tasks(people: Names, tasks: Names)
+  | introduced_twice(number: Int, name: Text)
+  | not_introduced(number: Int, name: Text)
+  | too_many_people(count: Size)
+  | nobody_takes_part
 
 pub fn parse(input: [u8]) -> Roster {
   // A pair that's listed twice is still printed once, so it can't be added up twice.
@@ -54,8 +62,14 @@ pub fn parse(input: [u8]) -> Roster {
     every listed in result.choices.tasks_of { ways.has_no_repeats(listed) }
   }
 
+  lines = input.split('\n').list()
+  index = find_exchange_line(lines) else return parse_plain(lines)
+  roster_of_exchange(parse_exchange_lines(lines, index + 1))
+}
+
+fn parse_plain(lines: [[u8]]) -> Roster {
   var people = Names {}, tasks = Names {}, allowed = List<Set<Size>>()
-  for index, line in input.split('\n').list() {
+  for index, line in lines {
     entry = parse_line(line) catch problem { fail ListError.bad_line(index + 1, problem) }
     (name, choices) = entry else continue
     person = people.find_or_add(name)

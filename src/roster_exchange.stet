@@ -1,0 +1,108 @@
+// Reads an exchange, which has lines such as `household: Ann, Bob` and `Ann never: Cy`.
+part of roster
+
+// Those who are away count too.
+pub const max_introduced = 1_000
+
+// What comes before a line's colon.
+type Heading = people | household | apart | away | never_draws(Str) | only_draws(Str)
+
+type ExchangeLine { number: Int, heading: Heading, names: List<Str> }
+
+// Returns the index of the line that says `exchange`, or none if the list isn't one.
+fn find_exchange_line(lines: [[u8]]) -> Size? {
+  for index, line in lines {
+    text = line_text(line) catch problem { fail ListError.bad_line(index + 1, problem) }
+    if text is some(first) {
+      return if key_of(first) == "exchange" { index } else { none }
+    }
+  }
+
+  none
+}
+
+fn parse_exchange_lines(lines: [[u8]], first: Size) -> List<ExchangeLine> {
+  var parsed = List<ExchangeLine>()
+  for index in first..lines.size {
+    number = index + 1
+    entry = parse_exchange_line(lines[index]) catch problem {
+      fail ListError.bad_line(number, problem)
+    }
+
+    if entry is some((heading, names)) { parsed.push(ExchangeLine { number, heading, names }) }
+  }
+
+  parsed
+}
+
+// Returns none for a blank line or a comment.
+fn parse_exchange_line(bytes: [u8]) -> (Heading, List<Str>)? {
+  (before, names) = split_at_colon(try line_text(bytes)) else fail LineProblem.unknown_form
+  heading = parse_heading(before)
+  if names.is_empty() { fail LineProblem.blank_name }
+  (heading, names)
+}
+
+// Only the last word says what kind of line it is, so a name may hold any of the six.
+fn parse_heading(text: Str) -> Heading {
+  (trimmed, _) = unicode.split_suffix_where(text, char => is_blank(char))
+  (person, word) = unicode.split_suffix_where(trimmed, char => not char.is_space())
+  match key_of(word) {
+    "never" => :never_draws(parse_name(person))
+    "only" => :only_draws(parse_name(person))
+    "people" if person.is_empty() => :people
+    "household" if person.is_empty() => :household
+    "apart" if person.is_empty() => :apart
+    "away" if person.is_empty() => :away
+    else => fail LineProblem.unknown_form
+  }
+}
+
+// Everyone is introduced before any rule is read, so that the lines may come in any order.
+fn roster_of_exchange(lines: [ExchangeLine]) -> Roster {
+  introduced = introduce(lines)
+  size = introduced.spellings.size
+  if size > max_introduced { fail ListError.too_many_people(size) }
+
+  described = Exchange { size, rules: rules_of(lines, introduced) }
+  participants = described.participants()
+  if participants.is_empty() { fail ListError.nobody_takes_part }
+
+  var people = Names {}
+  for person in participants { _ = people.find_or_add(introduced.spellings[person]) }
+  Roster { people, tasks: people, choices: described.choices() }
+}
+
+fn introduce(lines: [ExchangeLine]) -> Names {
+  var introduced = Names {}
+  for line in lines {
+    if line.heading is not :people | :household { continue }
+
+    for name in line.names {
+      if introduced.find(name) is not none { fail ListError.introduced_twice(line.number, name) }
+      _ = introduced.find_or_add(name)
+    }
+  }
+
+  introduced
+}
+
+fn rules_of(lines: [ExchangeLine], introduced: Names) -> List<Rule> {
+  var rules = List<Rule>()
+  for line in lines {
+    named = line.names.map(name => line.find(name, introduced))
+    match line.heading {
+      :people => {}
+      :household | :apart => rules.push(:apart(named))
+      :away => rules.push(:away(named))
+      :never_draws(name) => rules.push(:never_draws(line.find(name, introduced), named))
+      :only_draws(name) => rules.push(:only_draws(line.find(name, introduced), named))
+    }
+  }
+
+  rules
+}
+
+fn ExchangeLine.find(self, name: Str, introduced: Names) -> Size {
+  introduced.find(name) else fail ListError.not_introduced(@number, name)
+}
