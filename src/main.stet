@@ -42,7 +42,7 @@ fn answer(input: [u8], asked: [Text], wants_all: Bool) -> Text {
   var pairs = if wants_all { requests.all_allowed(listed) } else { [] }
   for request in asked {
     found = requests.pairs_for(listed, request) catch unknown {
-      fail Refusal { message: report.unknown_name(unknown) }
+      fail Refusal { message: report.unknown_name(listed, unknown) }
     }
 
     pairs.append(found)

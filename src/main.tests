@@ -260,3 +260,18 @@ test "a list of small groups takes memory in proportion to what's read and print
   limits = tasks.Limits { memory: 200 * (input.size + output.size) }
   expect tasks.isolated(limits: limits, () => answer(input, asked, false)) == output
 }
+
+test "a request for someone who's away, or was never introduced, is refused" with scenarios {
+  input = "exchange\npeople: Ann, Bob, Cy, Di\naway: Di\n"
+  with_tool(() => {
+    for request in ["Ann:Di", "Di:Ann", "Di", "Ann Di:Di", "Zed:Di", "Di:Zed"] {
+      expect run_command("- {request}", input: input)
+        == refused("\"Di\" is away, and neither draws nor is drawn")
+    }
+
+    for request in ["Ann:Zed", "Zed:Ann", "Zed"] {
+      expect run_command("- {request}", input: input)
+        == refused("\"Zed\" isn't introduced on any `people:` or `household:` line")
+    }
+  })
+}

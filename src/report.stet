@@ -189,8 +189,10 @@ pub fn group_too_large(roster: Roster, group: GroupTooLarge) -> Text {
     + "and the most that can be counted is {matrix.max_size}"
 }
 
-pub fn unknown_name(unknown: UnknownName) -> Text {
+pub fn unknown_name(roster: Roster, unknown: UnknownName) -> Text {
   match unknown {
+    :away(name) => "\"{name}\" is away, and neither draws nor is drawn"
+    :person(name) | :task(name) if roster.form is :exchange(_) => not_introduced(name)
     :person(name) => "\"{name}\" has no line in the list"
     :task(name) => "\"{name}\" isn't among anyone's choices"
   }

@@ -2,11 +2,14 @@
 import ./matrix { Pair }
 import ./roster { Roster }
 
-pub type UnknownName = person(Text) | task(Text)
+pub type UnknownName = person(Text) | task(Text) | away(Text)
 
 // `Ann:Bob` asks about that pair, whether it's allowed or not. `Ann` asks about all her choices.
 pub fn pairs_for(roster: Roster, request: Str) -> List<Pair> {
   (person_name, task_name) = request.cut(':')
+  if roster.is_away(person_name) { fail UnknownName.away(person_name) }
+  if task_name is some(drawn) and roster.is_away(drawn) { fail UnknownName.away(drawn) }
+
   person = roster.people.find(person_name) else fail UnknownName.person(person_name)
   name = task_name else return allowed_for(roster, person)
   task = roster.tasks.find(name) else fail UnknownName.task(name)

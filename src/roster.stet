@@ -35,7 +35,15 @@ fn is_invisible(char: Char) -> Bool {
 fn is_blank(char: Char) -> Bool { char.is_space() or is_invisible(char) }
 
 // In a gift exchange, a name is both a person and a task, and has a number as each.
-pub data Roster { people: Names, tasks: Names, choices: Choices }
+pub data Roster { people: Names, tasks: Names, choices: Choices, form: Form }
+
+pub type Form = plain | exchange(introduced: Names)
+
+pub fn Roster.is_away(self, name: Str) -> Bool {
+  @form is :exchange(introduced)
+    and introduced.find(name) is not none
+    and @people.find(name) is none
+}
 
 pub table LineProblem | message: Str {
   not_utf8            | "this isn't UTF-8 text"
@@ -86,6 +94,7 @@ fn parse_plain(lines: [[u8]]) -> Roster {
     tasks,
     // allow(slow-guard): it is one more pass over the pairs that were just read.
     choices: Choices { task_count, tasks_of: allowed.map(set => set.keys()) },
+    form: :plain,
   }
 }
 

@@ -70,7 +70,7 @@ fn roster_of_exchange(lines: [ExchangeLine]) -> Roster {
 
   var people = Names {}
   for person in participants { _ = people.find_or_add(introduced.spellings[person]) }
-  Roster { people, tasks: people, choices: described.choices() }
+  Roster { people, tasks: people, choices: described.choices(), form: :exchange(introduced) }
 }
 
 fn introduce(lines: [ExchangeLine]) -> Names {
