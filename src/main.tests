@@ -2,6 +2,7 @@
 import tasks
 import server/scenarios { CommandResult, run_command, start_command }
 import ./plain { Sample }
+import ./plain_exchange { ExchangeSample }
 
 const office = """
   # Nobody draws themselves, and Ann and Bob are a couple.
@@ -223,12 +224,22 @@ test "a reader that goes away ends the tool with 141" with scenarios {
   })
 }
 
+const office_exchange = """
+  exchange
+  household: Ann, Bob
+  people: Cy, Di, Ed, Flo
+  apart: Cy, Di
+  Ann never: Ed
+  Ed only: Ann, Cy, Flo
+  away: Flo
+  """
+
 // Changes one byte of a valid list, or cuts the list short there.
 test "a damaged list is answered or refused, without a panic or a hang" (
   position: u16,
   new_byte: u8?,
 ) {
-  var input = copy office.bytes
+  var input = copy each(office, office_exchange).bytes
   index = Int(position) % input.size
   if new_byte is some(byte) { input[index] = byte } else { input.truncate(index) }
 
@@ -455,4 +466,39 @@ test "a mistake in an exchange is refused" with scenarios {
         "p1 is in a group of 33 people whose draws depend on each other, and the most that can be counted is 32"
       )
   })
+}
+
+test "an exchange is answered as the plain list of its allowed pairs is" (sample: ExchangeSample) {
+  lines = sample.lines()
+  input = plain_exchange.text(lines)
+  size = plain_exchange.participants(lines).size
+  if size == 0 {
+    expect answer(input, [], true) fails Refusal { message: "nobody takes part in the exchange" }
+    return
+  }
+
+  // The first lines can differ, since a plain list has no task for someone whom nobody may draw.
+  output = answer(input, [], true)
+  expect output.starts_with("{size.with_noun("person", "people")}, {size} task")
+  expect output.lines()[1..] == answer(plain_exchange.plain_text(lines), [], true).lines()[1..]
+}
+
+test "an exchange with any one name misspelled in a rule is refused" (sample: ExchangeSample) {
+  lines = sample.lines()
+  for index, line in lines {
+    if line.word is "people" | "household" { continue }
+
+    places = line.names.size + if line.person.is_empty() { 0 } else { 1 }
+    for place in 0..places {
+      var typed = copy lines
+      if place < line.names.size {
+        typed[index].names[place] = "q"
+      } else {
+        typed[index].person = "q"
+      }
+
+      message = answer(plain_exchange.text(typed), [], false) catch refusal { refusal.message }
+      expect message.starts_with("line {index + 2}: \"q\" isn't introduced")
+    }
+  }
 }

@@ -55,6 +55,18 @@ const neighbors = """
   Bob: Zo\u{eb}
   """
 
+const neighbors_exchange = """
+  # Our street
+  exchange
+  household: Ann Lee, Bob
+  # New this year
+  people: Zo\u{eb}, Di, Ed
+  apart: Bob, Di
+  Ann Lee never: Zoe\u{308}
+  Di only: Ann Lee
+  away: Ed
+  """
+
 fn chars_where(is_wanted: fn(Char) -> Bool) -> List<Char> {
   var found = List<Char>()
   for code in 0..=u32(0x10_ffff) {
@@ -80,12 +92,13 @@ fn placings(text: Str, added: Char, replaced: Char? = none) -> List<Text> {
 }
 
 test "with any stray line break or control character, a list reads the same or is refused" {
-  meant = parse(neighbors).choices
+  list = each(neighbors, neighbors_exchange)
+  meant = parse(list).choices
   strays = chars_where(char => ["Cc", "Zl", "Zp"].has(unicode.category(char).label))
   expect strays.size == 67
 
   for stray in strays.filter(char => char is not '\t' | '\n') {
-    for text in placings(neighbors, stray, replaced: '\n') {
+    for text in placings(list, stray, replaced: '\n') {
       found = parse(text) catch :bad_line(_, _) { continue }
       expect found.choices == meant
     }
@@ -105,7 +118,8 @@ fn expect_same_list(text: Str, meant: Roster) {
 }
 
 test "a list reads the same with any invisible character, wherever it is" {
-  meant = parse(neighbors)
+  list = each(neighbors, neighbors_exchange)
+  meant = parse(list)
   invisibles = chars_where(char => {
     unicode.is_default_ignorable(char) and unicode.category(char).label != "Cn"
   })
@@ -114,15 +128,16 @@ test "a list reads the same with any invisible character, wherever it is" {
 
   // Tags can be seen, as part of a flag.
   for invisible in invisibles.filter(char => char is not '\u{e0020}'..='\u{e007f}') {
-    for text in placings(neighbors, invisible) { expect_same_list(text, meant) }
+    for text in placings(list, invisible) { expect_same_list(text, meant) }
   }
 }
 
 test "a list reads the same with any kind of space, and any number" {
-  meant = parse(neighbors)
+  list = each(neighbors, neighbors_exchange)
+  meant = parse(list)
   for space in chars_where(char => char == '\t' or unicode.category(char).label == "Zs") {
     for gap in ["{space}", "{space} ", " \u{200b}{space}"] {
-      expect_same_list(neighbors.replace(" ", gap), meant)
+      expect_same_list(list.replace(" ", gap), meant)
     }
   }
 }
