@@ -43,6 +43,18 @@ pub spec fn Exchange.allows(self, person: Int, other: Int) -> Bool {
     }
 }
 
+pub proof fn order_and_repeats_are_ignored(
+  one: Exchange,
+  another: Exchange,
+  person: Int,
+  other: Int,
+) {
+  require one.size == another.size
+  require every rule in one.rules { another.rules.has(rule) }
+  require every rule in another.rules { one.rules.has(rule) }
+  claim one.allows(person, other) == another.allows(person, other)
+}
+
 // Returns those who take part, in the order introduced.
 pub fn Exchange.participants(self) -> List<Size> {
   claim every person: Size { result.has(person) == @takes_part(person) }
@@ -69,6 +81,18 @@ pub fn Exchange.choices(self) -> Choices {
   claim every row, person in @participants() {
     every column, other in @participants() {
       result.tasks_of[row].has(column) == @allows(person, other)
+    }
+  }
+
+  // Whatever else the rules say, nobody draws themselves or anyone whom they're kept apart from.
+  claim every row, listed in result.tasks_of { not listed.has(row) }
+  claim every rule in @rules {
+    every row, person in @participants() {
+      every column, other in @participants() {
+        if rule is :apart(people) and people.has(person) and people.has(other) {
+          not result.tasks_of[row].has(column)
+        }
+      }
     }
   }
 

@@ -9,6 +9,14 @@ type Heading = people | household | apart | away | never_draws(Str) | only_draws
 
 type ExchangeLine { number: Int, heading: Heading, names: List<Str> }
 
+spec fn ExchangeLine.introduces(self, key: Str) -> Bool {
+  @heading is :people | :household and @names.any(name => key_of(name) == key)
+}
+
+spec fn is_introduced(lines: [ExchangeLine], name: Str) -> Bool {
+  lines.any(line => line.introduces(key_of(name)))
+}
+
 // Returns the index of the line that says `exchange`, or none if the list isn't one.
 fn find_exchange_line(lines: [[u8]]) -> Size? {
   for index, line in lines {
@@ -60,6 +68,14 @@ fn parse_heading(text: Str) -> Heading {
 
 // Everyone is introduced before any rule is read, so that the lines may come in any order.
 fn roster_of_exchange(lines: [ExchangeLine]) -> Roster {
+  // A name that's introduced nowhere is refused, wherever it is.
+  claim if succeeds {
+    every line in lines {
+      (every name in line.names { is_introduced(lines, name) })
+        and if line.heading is :never_draws(name) | :only_draws(name) { is_introduced(lines, name) }
+    }
+  }
+
   introduced = introduce(lines)
   size = introduced.spellings.size
   if size > max_introduced { fail ListError.too_many_people(size) }
@@ -74,11 +90,27 @@ fn roster_of_exchange(lines: [ExchangeLine]) -> Roster {
 }
 
 fn introduce(lines: [ExchangeLine]) -> Names {
+  claim if succeeds {
+    every key: Text {
+      result.numbers.has(key) == lines.any(line => line.introduces(key))
+    }
+  }
+
   var introduced = Names {}
-  for line in lines {
+  for done, line in lines {
+    invariant every key: Text {
+      introduced.numbers.has(key) == lines[..done].any(earlier => earlier.introduces(key))
+    }
+
     if line.heading is not :people | :household { continue }
 
-    for name in line.names {
+    spec before = introduced.numbers
+    for at, name in line.names {
+      invariant every key: Text {
+        introduced.numbers.has(key)
+          == (before.has(key) or line.names[..at].any(earlier => key_of(earlier) == key))
+      }
+
       if introduced.find(name) is not none { fail ListError.introduced_twice(line.number, name) }
       _ = introduced.find_or_add(name)
     }
@@ -88,6 +120,13 @@ fn introduce(lines: [ExchangeLine]) -> Names {
 }
 
 fn rules_of(lines: [ExchangeLine], introduced: Names) -> List<Rule> {
+  claim succeeds == every line in lines {
+    (every name in line.names { introduced.find(name) is not none })
+      and if line.heading is :never_draws(name) | :only_draws(name) {
+        introduced.find(name) is not none
+      }
+  }
+
   var rules = List<Rule>()
   for line in lines {
     named = line.names.map(name => line.find(name, introduced))
