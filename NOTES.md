@@ -1,7 +1,9 @@
 # Notes
 
 ## Open questions about the spec
-None.
+- **Should an exchange refuse to introduce a name that begins with `#`?** `people: #1, #2` is
+  accepted, but `#1 never: #2` is then a comment, so it bars nothing and nothing says so. I kept
+  the rules on comments and names as they are in a plain list.
 
 ## Rules that must always hold
 1. The total, and each pair's count, is the exact number of valid draws.

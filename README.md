@@ -36,6 +36,37 @@ It exits with 0 for an answer, even of no draws, 1 for a list or a pair that it 
 wrong command line or a file that can't be read, and 3 if output was lost. If one of its own checks
 fails, which would be a bug, it prints no answer and exits with 101.
 
+## Describing an exchange
+For a gift exchange, you can write just what you know. Begin the list with the word `exchange`, and
+everyone may draw anyone but themselves, unless a line bars it. `examples/exchange.txt` gives the
+same answers as the plain list above:
+
+    # The same office, as its organizer knows it.
+    exchange
+    household: Ann, Bob
+    people: Cy, Di, Ed, Flo
+    Ann never: Flo
+    Bob never: Ed
+    Di never: Flo
+    Flo only: Ed
+
+The other lines come in any order and number.
+
+| Line | Meaning |
+|-|-|
+| `people: Ann, Bob` | Introduces those people. |
+| `household: Cy, Di, Ed` | Introduces those people, and none of them may draw another of them. |
+| `apart: Ann, Cy` | None of these may draw another of them. It doesn't spread to their households or to other `apart` lines. |
+| `Ann never: Bob, Di` | Ann may not draw them. They may still draw her. |
+| `Bob only: Di, Ed` | Bob may draw nobody else. His `only` lines add up, and never lift another bar. |
+| `away: Ed` | These people sit out. Other lines may still name them, but a request may not. |
+
+Introduce each person once, and up to 1,000 in all. A name that's introduced twice, or nowhere, is
+refused.
+
+**Check your commas.** In a plain list, or where people are introduced, a missing comma makes one
+name of two. `Ann: Bob Cy` gives Ann one task called "Bob Cy", and `people: Bob Cy` is one person.
+
 ## How it counts
 It splits the people into independent groups (`groups.stet`), bounds each group's count
 (`matrix.stet`) and takes enough 42-bit primes to exceed that (`primes.stet`). It then evaluates
@@ -81,6 +112,11 @@ tested:
   nearest 0.01%, and is never rounded to 0% or 100%.
 
 **Proved outright:**
+- Given an exchange's rules as they were read, a pair is allowed exactly when it's two different
+  people who take part and no rule bars it, whatever the order of the rules (`exchange.stet`).
+  Turning its lines into those rules, and putting the names back on the answer, is only tested.
+- An exchange is never answered if one of its lines, as they were read, names someone whom no line
+  introduces. Deciding when two names are the same is only tested.
 - A group's bound is never below its true number of draws, and its total is summed under primes
   whose product exceeds the bound.
 - The limits on runs, chunks, digits and primes keep the largest sums and products that they allow
@@ -113,3 +149,6 @@ The tests compare these with plain counts on random lists of up to 12 people, or
 of a few kinds. They also compare merging with walking, and the floats with integers on the worst
 values that their limits allow. The scripts in `test/` compare the built program with known counts
 for groups of up to 32 people, both merged and walked.
+
+It's also only tested that an exchange is answered as the plain list of its allowed pairs is, on
+random exchanges of up to nine people and on one of 1,000.

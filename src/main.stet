@@ -10,6 +10,13 @@ import ./tally
 
 // Counts the valid draws of a gift exchange, or any one-to-one matching of people to tasks.
 // FILE has a line such as `Ann: Bob, Cy` for each person's choices, and - is standard input.
+// Or its first line is `exchange`, and everyone may draw anyone else, unless a line bars it:
+//   people: Ann, Bob       introduces these people
+//   household: Cy, Di, Ed  introduces these people, who may not draw each other
+//   apart: Ann, Cy         these may not draw each other
+//   Ann never: Bob, Di     Ann may not draw these
+//   Bob only: Di, Ed       Bob may draw nobody else
+//   away: Ed               these sit out
 // A PAIR such as Ann:Bob prints that pair's odds, and Ann alone prints those of all her choices.
 data Options {
   file: cli.FileOrDash,

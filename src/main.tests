@@ -50,6 +50,7 @@ test "it prints the odds of the pairs and people that are asked about" with scen
 }
 
 const example: [u8] = embed "../examples/office.txt"
+const exchange_example: [u8] = embed "../examples/exchange.txt"
 
 test "the example prints what README.md shows" with scenarios {
   expected = """
@@ -65,6 +66,8 @@ test "the example prints what README.md shows" with scenarios {
     """
   with_tool(() => {
     expect run_command("- Ann Flo:Ed", input: example) == CommandResult { stdout: expected }
+    expect run_command("- Ann Flo:Ed", input: exchange_example)
+      == CommandResult { stdout: expected }
   })
 }
 
@@ -213,6 +216,9 @@ test "a wrong command line or a missing file ends with 2" with scenarios {
     expect run_command("").exit_code == 2
     expect run_command("office --all Ann").exit_code == 2
     expect run_command("--help").stdout.contains("usage")
+    for word in ["`exchange`", "people:", "household:", "apart:", "never:", "only:", "away:"] {
+      expect run_command("--help").stdout.contains(word)
+    }
   })
 }
 
