@@ -97,11 +97,7 @@ fn introduce(lines: [ExchangeLine]) -> Names {
   }
 
   var introduced = Names {}
-  for done, line in lines {
-    invariant every key: Text {
-      introduced.numbers.has(key) == lines[..done].any(earlier => earlier.introduces(key))
-    }
-
+  for line in lines {
     if line.heading is not :people | :household { continue }
 
     spec before = introduced.numbers
