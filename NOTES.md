@@ -1,9 +1,10 @@
 # Notes
 
 ## Open questions about the spec
-- **Should an exchange refuse to introduce a name that begins with `#`?** `people: #1, #2` is
-  accepted, but `#1 never: #2` is then a comment, so it bars nothing and nothing says so. I kept
-  the rules on comments and names as they are in a plain list.
+- **Are `<1%` and `>99%` right for the grid?** The ticket rounds each chance to a whole percentage,
+  and writes "impossible" and "forced" as `0%` and `100%`. A pair with a chance of 0.3% would then
+  read as impossible, against rules 4 and 5. I kept those rules, so an open pair that would round to
+  0% or 100% is shown as `<1%` or `>99%`. Neither is wider than `100%`.
 
 ## Rules that must always hold
 1. The total, and each pair's count, is the exact number of valid draws.
@@ -21,6 +22,8 @@
 9. In an exchange, a name that's introduced nowhere is refused, and never ignored or taken for a new
    person.
 10. Draws are counted by Ryser's sum and no other formula. It may skip zero terms and share updates.
+11. Each cell of the grid speaks of its own row's person and its own column's task, from the same
+    exact count that asking for that pair gives.
 
 ## Other rules
 - Names that differ only in case, in the kind or number of spaces around their words or in how an
@@ -56,10 +59,21 @@ In an exchange:
 - A line of any other form, one with no name after its colon, a blank name, a person who's
   introduced twice and a name that's introduced nowhere are refused, with the line's number and any
   name at fault, as that line spells it.
-- Of several mistakes, a line that can't be read is reported first, then a person who's introduced
-  twice, then having over 1,000 people, and then a name that's introduced nowhere.
+- Of several mistakes, a line that can't be read is reported first, then the first name that's
+  introduced twice or with a `#` at its start, then having over 1,000 people, and then a name that's
+  introduced nowhere.
+- A name begins with `#` even if invisible characters come first, and can't be introduced even for
+  someone who's away.
 - Those who are away count toward the 1,000. If nobody takes part, the exchange is refused.
 - Repeating a bar or an absence is harmless, even on one line.
 - The people and the tasks are both those who take part, even someone whom nobody may draw. They're
   spelled as introduced, and they and each person's choices come in the order introduced.
 - A request that names someone who's away is refused with the word "away", whatever else it names.
+
+In the grid:
+- A whole percentage is rounded once, from the exact odds, so a pair that's listed at 12.50% may
+  show `12%`.
+- Someone with no choices has a row. Someone who's away has no row or column, and doesn't count
+  toward the 100.
+- A list with no tasks has no grid to refuse, so it gets its opening lines however long it is.
+- Too many rows are reported after a mistake in the list, and before a group that's too large.
