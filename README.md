@@ -62,7 +62,7 @@ The other lines come in any order and number.
 | `away: Ed` | These people sit out. Other lines may still name them, but a request may not. |
 
 Introduce each person once, and up to 1,000 in all. A name that's introduced twice, or nowhere, is
-refused.
+refused. So is one that begins with `#`, since a line such as `#3 never: Ann` is a comment.
 
 **Check your commas.** In a plain list, or where people are introduced, a missing comma makes one
 name of two. `Ann: Bob Cy` gives Ann one task called "Bob Cy", and `people: Bob Cy` is one person.

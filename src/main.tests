@@ -461,6 +461,8 @@ test "a mistake in an exchange is refused" with scenarios {
 
     sams = "exchange\nhousehold: Ann, Sam\nhousehold: Bob, Sam\npeople: Cy, Di\n"
     expect run_command("-", input: sams) == refused("line 3: \"Sam\" is introduced twice")
+    expect run_command("-", input: "exchange\npeople: Ann, Bob, #3\n#3 never: Ann\n")
+      == refused("line 2: \"#3\" can't be a name, since a line that begins with `#` is a comment")
     expect run_command("-", input: "# Ours\nexchange\n\nAnn: Bob") == refused(
       "line 4: expected `people:`, `household:`, `apart:`, `away:`, `NAME never:` or `NAME only:`"
     )

@@ -162,6 +162,8 @@ pub fn list_error(error: ListError) -> Text {
     :nobody => "the list has nobody in it"
     :spare_tasks(people, tasks) => spare_tasks(people, tasks)
     :introduced_twice(number, name) => "line {number}: \"{name}\" is introduced twice"
+    :name_like_comment(number, name) =>
+      "line {number}: \"{name}\" can't be a name, since a line that begins with `#` is a comment"
     :not_introduced(number, name) => "line {number}: {not_introduced(name)}"
     :too_many_people(count) => "the exchange introduces {count.with_commas()} people, "
       + "and the most that it may is {roster.max_introduced.with_commas()}"

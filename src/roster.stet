@@ -60,6 +60,7 @@ pub type ListError =
   | nobody
   | spare_tasks(people: Names, tasks: Names)
   | introduced_twice(number: Int, name: Text)
+  | name_like_comment(number: Int, name: Text)
   | not_introduced(number: Int, name: Text)
   | too_many_people(count: Size)
   | nobody_takes_part

@@ -107,6 +107,7 @@ fn introduce(lines: [ExchangeLine]) -> Names {
           == (before.has(key) or line.names[..at].any(earlier => key_of(earlier) == key))
       }
 
+      if looks_like_comment(name) { fail ListError.name_like_comment(line.number, name) }
       if introduced.find(name) is not none { fail ListError.introduced_twice(line.number, name) }
       _ = introduced.find_or_add(name)
     }
@@ -114,6 +115,9 @@ fn introduce(lines: [ExchangeLine]) -> Names {
 
   introduced
 }
+
+// A line such as `#3 never: Ann` is a comment, and would silently bar nothing.
+fn looks_like_comment(name: Str) -> Bool { key_of(name).starts_with("#") }
 
 fn rules_of(lines: [ExchangeLine], introduced: Names) -> List<Rule> {
   claim succeeds == every line in lines {
