@@ -84,6 +84,27 @@ pub fn chance(count: Count, total: Count) -> Chance {
   }
 }
 
+// A whole percentage, which is neither 0% nor 100%.
+pub type Percent = Int where 0 < it < 100
+
+// A chance to the nearest 1%. As in a Chance, an open pair is never rounded to either end.
+pub type RoughChance = impossible | remote | about(Percent) | nearly_certain | forced
+
+// This starts from the exact odds, since rounding `chance` again would take 12.496% up to 13%.
+pub fn Finding.rough_chance(self) -> RoughChance {
+  odds = @odds else return :impossible
+  if odds.numerator == 0 { return :impossible }
+  if odds.numerator == odds.denominator { return :forced }
+
+  half_percents = Int(200 * odds.numerator / odds.denominator)
+  percent = (half_percents + 1) / 2
+  match percent {
+    0 => :remote
+    1..=99 => :about(percent)
+    else => :nearly_certain
+  }
+}
+
 pub data Fraction { numerator: Count, denominator: Count }
 
 // Returns `count / total` in its lowest terms.
