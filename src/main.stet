@@ -2,9 +2,10 @@
 import cli
 import io
 import system
+import ./matrix { Pair }
 import ./report
 import ./requests
-import ./roster
+import ./roster { Roster }
 import ./ryser
 import ./tally
 
@@ -26,10 +27,17 @@ data Options {
 
 Options is cli.Cli { file as "FILE", requests as "PAIR", all as "-a --all" }
 
+// What's wanted besides the total.
+type Question = pairs(requests: List<Text>) | all_pairs
+
+fn Options.question(self) -> Question {
+  if @all { :all_pairs } else { :pairs(@requests) }
+}
+
 // Why there's no answer, in words for the user.
 type Refusal { message: Text }
 
-fn answer(input: [u8], asked: [Text], wants_all: Bool) -> Text {
+fn answer(input: [u8], question: Question) -> Text {
   // What's written out is exact for the list as it was read, and for the pairs that it's shown
   // beside.
   claim before report.summary(shown, numbers) {
@@ -45,14 +53,9 @@ fn answer(input: [u8], asked: [Text], wants_all: Bool) -> Text {
   }
 
   listed = roster.parse(input) catch e { fail Refusal { message: report.list_error(e) } }
-
-  var pairs = if wants_all { requests.all_allowed(listed) } else { [] }
-  for request in asked {
-    found = requests.pairs_for(listed, request) catch unknown {
-      fail Refusal { message: report.unknown_name(listed, unknown) }
-    }
-
-    pairs.append(found)
+  pairs = match question {
+    :pairs(asked) => requested_pairs(listed, asked)
+    :all_pairs => requests.all_allowed(listed)
   }
 
   // allow(slow-guard): it is one more pass over the pairs that were asked about.
@@ -64,6 +67,12 @@ fn answer(input: [u8], asked: [Text], wants_all: Bool) -> Text {
   if pairs.is_empty() { summary } else { "{summary}\n{report.pair_table(listed, pairs, counted)}" }
 }
 
+fn requested_pairs(listed: Roster, asked: [Text]) -> List<Pair> {
+  asked.flat_map(request => requests.pairs_for(listed, request)) catch unknown {
+    fail Refusal { message: report.unknown_name(listed, unknown) }
+  }
+}
+
 fn complain(exit_code: u8, message: Str) -> u8 {
   io.report(exit_code, "draws: {system.unquoted_line(message)}")
 }
@@ -71,9 +80,7 @@ fn complain(exit_code: u8, message: Str) -> u8 {
 fn main() -> u8 {
   options = cli.read<Options>("draws") catch e { return cli.report(e) }
   input = io.reader_or_stdin(options.file.path()).read_all() catch e { return complain(2, "{e}") }
-  output = answer(input, options.requests, options.all) catch refusal {
-    return complain(1, refusal.message)
-  }
+  output = answer(input, options.question()) catch refusal { return complain(1, refusal.message) }
 
   io.with_stdout(print => print(output)) catch e {
     return complain(3, "the output is incomplete: {e}")

@@ -131,7 +131,7 @@ test "all that it prints matches a plain count" (sample: Sample) {
     for task in allowed { expected.push(plain_row(rows, person, task)) }
   }
 
-  output = answer(input, [], true)
+  output = answer(input, :all_pairs)
   lines = output.lines()
   expect lines[1] == "Valid draws: {Int(plain.count_draws(rows)).with_commas()}"
   expect lines.filter(line => line.starts_with("p")).map(line => line.words().list().join(" "))
@@ -204,7 +204,7 @@ test "of two groups that are too large, the first in the list is named" {
     input.add("p{person}: t{person}, t{next}\n")
   }
 
-  expect (answer(input, [], false) catch refusal { refusal.message }).starts_with(
+  expect (answer(input, :pairs([])) catch refusal { refusal.message }).starts_with(
     "p0 is in a group of 34 people"
   )
 }
@@ -250,7 +250,7 @@ test "a damaged list is answered or refused, without a panic or a hang" (
   if new_byte is some(byte) { input[index] = byte } else { input.truncate(index) }
 
   text = tasks.isolated(limits: tasks.Limits { cpu: :total(5s), memory: 1 << 28 }, () => {
-    answer(input, [], true) catch refusal { refusal.message }
+    answer(input, :all_pairs) catch refusal { refusal.message }
   })
 
   expect not text.is_empty()
@@ -262,7 +262,7 @@ test "one long name doesn't take its length in memory for everyone" {
   for person in 0..3_000 { input.add("p{person}: t{person}\n") }
 
   limits = tasks.Limits { memory: 1 << 24 }
-  expect tasks.isolated(limits: limits, () => answer(input, ["boss"], false)).ends_with("forced\n")
+  expect tasks.isolated(limits: limits, () => answer(input, :pairs(["boss"]))).ends_with("forced\n")
 }
 
 test "a list of small groups takes memory in proportion to what's read and printed" {
@@ -273,9 +273,9 @@ test "a list of small groups takes memory in proportion to what's read and print
   for other in 0..1_000 { input.add("p{other}: t{other}, t{other ^ (family - 1)}\n") }
 
   asked: List<Text> = each([], [person], ["p0"], ["p0:{task}", "{person}:t0", "p1"])
-  output = answer(input, asked, false)
+  output = answer(input, :pairs(asked))
   limits = tasks.Limits { memory: 200 * (input.size + output.size) }
-  expect tasks.isolated(limits: limits, () => answer(input, asked, false)) == output
+  expect tasks.isolated(limits: limits, () => answer(input, :pairs(asked))) == output
 }
 
 test "a request for someone who's away, or was never introduced, is refused" with scenarios {
@@ -481,14 +481,14 @@ test "an exchange is answered as the plain list of its allowed pairs is" (sample
   input = plain_exchange.text(lines)
   size = plain_exchange.participants(lines).size
   if size == 0 {
-    expect answer(input, [], true) fails Refusal { message: "nobody takes part in the exchange" }
+    expect answer(input, :all_pairs) fails Refusal { message: "nobody takes part in the exchange" }
     return
   }
 
   // The first lines can differ, since a plain list has no task for someone whom nobody may draw.
-  output = answer(input, [], true)
+  output = answer(input, :all_pairs)
   expect output.starts_with("{size.with_noun("person", "people")}, {size} task")
-  expect output.lines()[1..] == answer(plain_exchange.plain_text(lines), [], true).lines()[1..]
+  expect output.lines()[1..] == answer(plain_exchange.plain_text(lines), :all_pairs).lines()[1..]
 }
 
 test "an exchange with any one name misspelled in a rule is refused" (sample: ExchangeSample) {
@@ -505,7 +505,7 @@ test "an exchange with any one name misspelled in a rule is refused" (sample: Ex
         typed[index].person = "q"
       }
 
-      message = answer(plain_exchange.text(typed), [], false) catch refusal { refusal.message }
+      message = answer(plain_exchange.text(typed), :pairs([])) catch refusal { refusal.message }
       expect message.starts_with("line {index + 2}: \"q\" isn't introduced")
     }
   }
