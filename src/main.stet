@@ -2,6 +2,7 @@
 import cli
 import io
 import system
+import ./grid { Grid }
 import ./matrix { Pair }
 import ./report
 import ./requests
@@ -22,16 +23,19 @@ import ./tally
 data Options {
   file: cli.FileOrDash,
   requests: List<Text>,
-  all: Bool,  // print the odds of every allowed pair
-} where not all or requests.is_empty(), "give either --all or the pairs, not both"
+  all: Bool,   // print the odds of every allowed pair
+  grid: Bool,  // print every chance in one grid
+}
+  where not all or requests.is_empty(), "give either --all or the pairs, not both",
+    not grid or (not all and requests.is_empty()), "give --grid without --all or any pairs"
 
 Options is cli.Cli { file as "FILE", requests as "PAIR", all as "-a --all" }
 
 // What's wanted besides the total.
-type Question = pairs(requests: List<Text>) | all_pairs
+type Question = pairs(requests: List<Text>) | all_pairs | grid
 
 fn Options.question(self) -> Question {
-  if @all { :all_pairs } else { :pairs(@requests) }
+  if @grid { :grid } else if @all { :all_pairs } else { :pairs(@requests) }
 }
 
 // Why there's no answer, in words for the user.
@@ -53,9 +57,10 @@ fn answer(input: [u8], question: Question) -> Text {
   }
 
   listed = roster.parse(input) catch e { fail Refusal { message: report.list_error(e) } }
+  has_grid = question is :grid and listed.choices.task_count > 0
   pairs = match question {
     :pairs(asked) => requested_pairs(listed, asked)
-    :all_pairs => requests.all_allowed(listed)
+    :all_pairs | :grid => requests.all_allowed(listed)
   }
 
   // allow(slow-guard): it is one more pass over the pairs that were asked about.
@@ -64,6 +69,10 @@ fn answer(input: [u8], question: Question) -> Text {
   }
 
   summary = report.summary(listed, counted)
+  if has_grid {
+    return "{summary}\n{report.grid_table(listed, Grid.of(listed, pairs, counted))}"
+  }
+
   if pairs.is_empty() { summary } else { "{summary}\n{report.pair_table(listed, pairs, counted)}" }
 }
 

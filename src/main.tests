@@ -510,3 +510,160 @@ test "an exchange with any one name misspelled in a rule is refused" (sample: Ex
     }
   }
 }
+
+fn expect_grid(input: [u8], expected: Str) {
+  with_tool(() => {
+    expect run_command("- --grid", input: input) == CommandResult { stdout: expected }
+  })
+}
+
+test "the grid shows barred, impossible, open and forced pairs" with scenarios {
+  input = """
+    # The office, as its organizer knows it.
+
+    exchange
+    household: Ann, Bob
+    people: Cy, Di, Ed, Flo
+    Ann never: Flo
+    Bob never: Ed
+    Di never: Flo
+    Flo only: Ed
+    """
+  expected = """
+    6 people, 6 tasks, 2 independent groups
+    Valid draws: 16
+
+    Person  Ann  Bob   Cy   Di    Ed  Flo
+    Ann       -    -  50%  50%    0%    -
+    Bob       -    -  25%  25%     -  50%
+    Cy      31%  31%    -  13%    0%  25%
+    Di      44%  44%  13%    -    0%    -
+    Ed      25%  25%  13%  13%     -  25%
+    Flo       -    -    -    -  100%    -
+
+    """
+  expect_grid(input, expected)
+  expect_grid(example, expected)
+}
+
+test "the grid has the tasks with people's names first, spelled as tasks" with scenarios {
+  input = """
+    Mary Ann: Washing up, cy, #2
+    Bob: #2, Mary Ann, Washing up
+    Cy: Mary Ann, #2
+    Di: Cy, Washing up, Mary Ann, #2
+    """
+  expected = """
+    4 people, 4 tasks
+    Valid draws: 7
+
+    Person    Mary Ann   cy  Washing up   #2
+    Mary Ann         -  57%         29%  14%
+    Bob            29%    -         43%  29%
+    Cy             57%    -           -  43%
+    Di             14%  43%         29%  14%
+
+    """
+  expect_grid(input, expected)
+}
+
+test "with no draw the grid is still printed, without those who are away" with scenarios {
+  input = """
+    exchange
+    household: Ann, Bob, Cy
+    people: Flat #2, Di, Ed
+    away: Di
+    """
+  expected = """
+    5 people, 5 tasks
+    Valid draws: 0
+
+    Person   Ann  Bob  Cy  Flat #2  Ed
+    Ann        -    -   -       0%  0%
+    Bob        -    -   -       0%  0%
+    Cy         -    -   -       0%  0%
+    Flat #2   0%   0%  0%        -  0%
+    Ed        0%   0%  0%       0%   -
+
+    """
+  expect_grid(input, expected)
+}
+
+test "the grid shows where a dozen people's draw is lopsided" with scenarios {
+  input = """
+    exchange
+    household: Ann, Bob, Cy, Di, Ed
+    household: Flo, Gus, Hal
+    household: Ida, Jo
+    people: Kit, Lu
+    # Last year
+    Ann never: Flo
+    Bob never: Ida
+    Flo never: Ann
+    Kit never: Cy
+    Lu only: Ann, Bob, Gus, Kit
+    """
+  expected = """
+    12 people, 12 tasks
+    Valid draws: 1,253,952
+
+    Person  Ann  Bob   Cy   Di   Ed  Flo  Gus  Hal  Ida   Jo  Kit   Lu
+    Ann       -    -    -    -    -    -  16%  18%  21%  17%  14%  15%
+    Bob       -    -    -    -    -  22%  15%  18%    -  17%  13%  15%
+    Cy        -    -    -    -    -  18%  13%  15%  17%  14%  11%  12%
+    Di        -    -    -    -    -  18%  13%  15%  17%  14%  11%  12%
+    Ed        -    -    -    -    -  18%  13%  15%  17%  14%  11%  12%
+    Flo       -  12%  23%  19%  19%    -    -    -   8%   7%   6%   6%
+    Gus     12%  11%  20%  17%  17%    -    -    -   7%   6%   5%   5%
+    Hal     12%  11%  20%  17%  17%    -    -    -   7%   6%   5%   5%
+    Ida     12%  10%  18%  15%  15%   7%   5%   6%    -    -   5%   5%
+    Jo      12%  10%  18%  15%  15%   7%   5%   6%    -    -   5%   5%
+    Kit     13%  12%    -  17%  17%   8%   6%   7%   8%   7%    -   6%
+    Lu      40%  33%    -    -    -    -  14%    -    -    -  13%    -
+
+    """
+  expect_grid(input, expected)
+}
+
+test "the grid is left out just if there are no tasks" with scenarios {
+  expect_grid("A:\nB:", "2 people, 0 tasks\nValid draws: 0\n")
+  expect_grid(
+    "A:\nB: x",
+    "2 people, 1 task\nValid draws: 0\n\nPerson   x\nA        -\nB       0%\n",
+  )
+  expect_grid("exchange\npeople: A", "1 person, 1 task\nValid draws: 0\n\nPerson  A\nA       -\n")
+}
+
+test "the grid lines up names by how wide they look, and makes them safe to print" {
+  output = answer("Zoe\u{308}: \u{5c71}\u{7530}\u{592a}\na\tb: x\u{200e}", :grid)
+  expect output.lines()[3..] == [
+    "Person  \u{5c71}\u{7530}\u{592a}     x",
+    "Zoe\u{308}       100%     -",
+    "a\u{fffd}b          -  100%",
+  ]
+}
+
+test "the grid doesn't show an open pair as impossible or forced" {
+  // Ann takes t0 in just one draw, where p0 takes x and leaves each of the others one choice.
+  var input = "Ann: x, t0\np0: x\n"
+  for person in 0..9 {
+    choices = List.filled_by(if person == 0 { 9 } else { person + 1 }, task => "t{task}")
+    input.add("p{person}: {choices.join(", ")}\n")
+  }
+
+  lines = answer(input, :grid).lines()
+  expect lines[1] == "Valid draws: 257"
+  expect lines[4].words().list()[..4] == ["Ann", ">99%", "<1%", "-"]
+}
+
+test "--grid with --all or a pair is a wrong command line" with scenarios {
+  with_tool(() => {
+    for options in ["--grid Ann:Bob", "Ann --grid", "--grid --all", "-a --grid"] {
+      found = run_command("- {options}", input: "exchange\npeople: Ann, Bob, Cy\n")
+      expect found.exit_code == 2 and found.stdout == ""
+      expect found.stderr.contains("give --grid without --all or any pairs")
+    }
+
+    expect run_command("--help").stdout.contains("--grid")
+  })
+}

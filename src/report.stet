@@ -1,8 +1,9 @@
 // The words that the organizer reads.
 import big { Nat }
 import unicode
+import ./grid { Grid }
 import ./matrix { Count, Pair }
-import ./odds { Chance, Finding, Fraction }
+import ./odds { Chance, Finding, Fraction, RoughChance }
 import ./requests { UnknownName }
 import ./roster { ListError, Names, Roster }
 import ./tally { GroupTooLarge, Tally }
@@ -142,6 +143,32 @@ fn describe_chance(chance: Chance) -> Text {
     :about(points) => "{points / 100}.{(points % 100).zero_pad(2)}%"
     :nearly_certain => ">99.99%"
     :forced => "forced"
+  }
+}
+
+pub fn grid_table(roster: Roster, shown: Grid) -> Text {
+  var top: List<Text> = ["Person"]
+  for task in shown.tasks { top.push(roster.tasks.spellings[task]) }
+
+  var rows: List<List<Text>> = [top]
+  for person, cells in shown.rows {
+    rows.push([roster.people.spellings[person]] + cells.map(cell => describe_cell(cell)))
+  }
+
+  unicode.format_table(
+    rows,
+    [unicode.Align.left] + List.filled(shown.tasks.size, unicode.Align.right),
+  )
+}
+
+fn describe_cell(cell: RoughChance?) -> Text {
+  chance = cell else return "-"
+  match chance {
+    :impossible => "0%"
+    :remote => "<1%"
+    :about(percent) => "{percent}%"
+    :nearly_certain => ">99%"
+    :forced => "100%"
   }
 }
 
