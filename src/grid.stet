@@ -4,6 +4,8 @@ import ./odds { RoughChance }
 import ./roster { Roster }
 import ./tally { Tally }
 
+pub const max_rows = 100
+
 // `rows[person][column]` is about `tasks[column]`, and is none if that pair isn't allowed.
 pub data Grid { tasks: List<Size>, rows: List<List<RoughChance?>> }
 

@@ -58,6 +58,10 @@ fn answer(input: [u8], question: Question) -> Text {
 
   listed = roster.parse(input) catch e { fail Refusal { message: report.list_error(e) } }
   has_grid = question is :grid and listed.choices.task_count > 0
+  if has_grid and listed.choices.tasks_of.size > grid.max_rows {
+    fail Refusal { message: report.grid_too_large(listed) }
+  }
+
   pairs = match question {
     :pairs(asked) => requested_pairs(listed, asked)
     :all_pairs | :grid => requests.all_allowed(listed)

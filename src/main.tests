@@ -667,3 +667,40 @@ test "--grid with --all or a pair is a wrong command line" with scenarios {
     expect run_command("--help").stdout.contains("--grid")
   })
 }
+
+fn too_many_rows(people: Str) -> CommandResult {
+  refused("the grid would have rows for {people} people, and the most that it may have is 100")
+}
+
+test "a grid may have 100 people's rows, and no more" with scenarios {
+  lines = List.filled_by(101, k => "P{k + 1}: T{k + 1}\n")
+  full = lines[..100].join("")
+  with_tool(() => {
+    expect run_command("- --grid", input: full).stdout.lines().size == 104
+    expect run_command("- --grid", input: lines.join("")) == too_many_rows("101")
+    expect run_command("- --grid", input: "{full}Ann:\nBob:") == too_many_rows("102")
+    expect run_command("- --all", input: lines.join("")).stdout.lines().size == 105
+  })
+}
+
+test "only the rows that a grid would have count toward its limit" with scenarios {
+  crowd = List.filled_by(101, person => "p{person}")
+  home = "exchange\nhousehold: {crowd.join(",")}\n"
+  with_tool(() => {
+    expect run_command("- --grid", input: home) == too_many_rows("101")
+    expect run_command("- --grid", input: "{home}away: p7").stdout.lines().size == 104
+    expect run_command("- --grid", input: crowd.map(name => "{name}:").join("\n"))
+      == CommandResult { stdout: "101 people, 0 tasks\nValid draws: 0\n" }
+  })
+}
+
+test "too many rows are reported before a group that's too large" with scenarios {
+  crowd = List.filled_by(101, person => "p{person}")
+  with_tool(() => {
+    expect run_command("- --grid", input: "exchange\npeople: {crowd.join(",")}")
+      == too_many_rows("101")
+    expect run_command("- --grid", input: "exchange\npeople: {crowd[..33].join(",")}") == refused(
+      "p0 is in a group of 33 people whose draws depend on each other, and the most that can be counted is 32"
+    )
+  })
+}

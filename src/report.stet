@@ -218,6 +218,11 @@ pub fn group_too_large(roster: Roster, group: GroupTooLarge) -> Text {
     + "and the most that can be counted is {matrix.max_size}"
 }
 
+pub fn grid_too_large(roster: Roster) -> Text {
+  "the grid would have rows for {roster.people.spellings.size.with_commas()} people, "
+    + "and the most that it may have is {grid.max_rows}"
+}
+
 pub fn unknown_name(roster: Roster, unknown: UnknownName) -> Text {
   match unknown {
     :away(name) => "\"{name}\" is away, and neither draws nor is drawn"
