@@ -1,4 +1,5 @@
 // These tests run the real main on a simulated machine.
+import random
 import tasks
 import server/scenarios { CommandResult, run_command, start_command }
 import ./plain { Sample }
@@ -249,8 +250,9 @@ test "a damaged list is answered or refused, without a panic or a hang" (
   index = Int(position) % input.size
   if new_byte is some(byte) { input[index] = byte } else { input.truncate(index) }
 
+  question = each(Question.all_pairs, Question.grid)
   text = tasks.isolated(limits: tasks.Limits { cpu: :total(5s), memory: 1 << 28 }, () => {
-    answer(input, :all_pairs) catch refusal { refusal.message }
+    answer(input, question) catch refusal { refusal.message }
   })
 
   expect not text.is_empty()
@@ -703,4 +705,92 @@ test "too many rows are reported before a group that's too large" with scenarios
       "p0 is in a group of 33 people whose draws depend on each other, and the most that can be counted is 32"
     )
   })
+}
+
+// An allowed pair's cell, found by trying each percentage from the top.
+fn plain_cell(count: i128, total: i128) -> Text {
+  if count == 0 { return "0%" }
+  if count == total { return "100%" }
+
+  var nearest = 100
+  for percent in reverse 0..100 {
+    if (100 * count - percent * total).abs() < (100 * count - nearest * total).abs() {
+      nearest = percent
+    }
+  }
+
+  if nearest == 0 { "<1%" } else if nearest == 100 { ">99%" } else { "{nearest}%" }
+}
+
+fn grid_words(input: Str) -> List<List<Text>> {
+  output = answer(input, :grid)
+  output.lines()[3..].map(line => line.words().map(word => "{word}"))
+}
+
+test "a plain list's grid matches a plain count" (sample: Sample) {
+  rows = sample.rows()
+
+  // About half of the tasks have a person's name, and the choices are listed in any order.
+  var rng = random.new(sample.seed), names = List.filled_by(2 * rows.size, k => "P{k}")
+  rng.shuffle(edit names)
+  var input = "", listed = List<Size>()
+  for person, allowed in plain.allowed_tasks(rows) {
+    var choices = copy allowed
+    rng.shuffle(edit choices)
+    input.add("p{person}: {choices.map(task => names[task]).join(", ")}\n")
+    for task in choices { listed.push_unique(task) }
+  }
+
+  if listed.is_empty() { return }
+
+  var columns = plain.everyone(rows.size)
+    .flat_map(person => { listed.filter(task => names[task] == "P{person}") })
+  for task in listed { columns.push_unique(task) }
+
+  var expected: List<List<Text>> = [["Person"]]
+  for task in columns { expected[0].push(names[task]) }
+  total = plain.count_draws(rows)
+  for person, row in rows {
+    expected.push(
+      ["p{person}"] + columns.map(task => {
+        if row[task] {
+          plain_cell(plain.count_pair_draws(rows, person, task), total)
+        } else {
+          "-"
+        }
+      })
+    )
+  }
+
+  expect grid_words(input) == expected
+}
+
+// The cell for the count and the total that are printed when this one pair is asked about.
+fn cell_by_asking(input: Str, request: Text) -> Text {
+  output = answer(input, :pairs([request])).replace(",", "")
+  numbers = [4, 1].map(line => {
+    output.lines()[line].words().list()[2].to_int() else panic("the third word is a count")
+  })
+
+  plain_cell(numbers[0], numbers[1])
+}
+
+test "an exchange's grid agrees with asking about each pair" (sample: ExchangeSample) {
+  lines = sample.lines()
+  input = plain_exchange.text(lines)
+  people = plain_exchange.participants(lines)
+  if people.is_empty() { return }
+
+  var expected: List<List<Text>> = [["Person"]]
+  expected[0].extend(people)
+  for person in people {
+    choices = plain_exchange.choices(lines, person)
+    expected.push(
+      [person] + people.map(task => {
+        if choices.has(task) { cell_by_asking(input, "{person}:{task}") } else { "-" }
+      })
+    )
+  }
+
+  expect grid_words(input) == expected
 }
