@@ -56,6 +56,12 @@ fn answer(input: [u8], question: Question) -> Text {
       and if ryser.sums_were_right() { numbers.is_exact(shown.choices, shown_pairs) }
   }
 
+  claim before report.grid_table(shown, cells) {
+    last roster.parse(input) returned parsed
+      and identical(parsed, shown)
+      and if ryser.sums_were_right() { cells.is_exact(shown.choices) }
+  }
+
   listed = roster.parse(input) catch e { fail Refusal { message: report.list_error(e) } }
   has_grid = question is :grid and listed.choices.task_count > 0
   if has_grid and listed.choices.tasks_of.size > grid.max_rows {

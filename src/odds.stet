@@ -90,8 +90,26 @@ pub type Percent = Int where 0 < it < 100
 // A chance to the nearest 1%. As in a Chance, an open pair is never rounded to either end.
 pub type RoughChance = impossible | remote | about(Percent) | nearly_certain | forced
 
+// Whether the figure is within half a percent of the truth, with a tie going up.
+spec fn rounds_to(percent: Int, count: Int, total: Int) -> Bool {
+  -total <= 2 * (100 * count - percent * total) < total
+}
+
+pub spec fn is_rough_chance_of(chance: RoughChance, count: Int, total: Int) -> Bool {
+  is_open = 0 < count < total
+  match chance {
+    :impossible => count == 0
+    :remote => is_open and 200 * count < total
+    :about(percent) => is_open and rounds_to(percent, count, total)
+    :nearly_certain => is_open and 200 * count >= 199 * total
+    :forced => 0 < count and count == total
+  }
+}
+
 // This starts from the exact odds, since rounding `chance` again would take 12.496% up to 13%.
 pub fn Finding.rough_chance(self) -> RoughChance {
+  claim @odds_round_to(result)
+
   odds = @odds else return :impossible
   if odds.numerator == 0 { return :impossible }
   if odds.numerator == odds.denominator { return :forced }
@@ -103,6 +121,34 @@ pub fn Finding.rough_chance(self) -> RoughChance {
     1..=99 => :about(percent)
     else => :nearly_certain
   }
+}
+
+spec fn Finding.odds_round_to(self, chance: RoughChance) -> Bool {
+  odds = @odds else return chance is :impossible
+  if odds.numerator <= odds.denominator {
+    is_rough_chance_of(chance, odds.numerator, odds.denominator)
+  }
+}
+
+// The odds are a reduced fraction of one group's counts, and the whole list's may be of any size.
+pub proof fn odds_round_as_the_counts_do(
+  finding: Finding,
+  chance: RoughChance,
+  count: Int,
+  total: Int,
+) {
+  require finding.odds_round_to(chance)
+  claim if finding.is_exact(count, total) { is_rough_chance_of(chance, count, total) }
+
+  if finding.is_exact(count, total) and finding.odds is some(odds) and chance is :about(percent) {
+    equal_odds_round_alike(percent, odds, count, total)
+  }
+}
+
+proof fn equal_odds_round_alike(percent: Int, odds: Fraction, count: Int, total: Int) {
+  require total > 0, odds.numerator * total == count * odds.denominator
+  require rounds_to(percent, odds.numerator, odds.denominator)
+  claim rounds_to(percent, count, total)
 }
 
 pub data Fraction { numerator: Count, denominator: Count }

@@ -146,22 +146,27 @@ fn describe_chance(chance: Chance) -> Text {
   }
 }
 
-pub fn grid_table(roster: Roster, shown: Grid) -> Text {
+pub fn grid_table(roster: Roster, chances: Grid) -> Text {
   var top: List<Text> = ["Person"]
-  for task in shown.tasks { top.push(roster.tasks.spellings[task]) }
+  for task in chances.tasks { top.push(roster.tasks.spellings[task]) }
 
   var rows: List<List<Text>> = [top]
-  for person, cells in shown.rows {
+  for person, cells in chances.rows {
     rows.push([roster.people.spellings[person]] + cells.map(cell => describe_cell(cell)))
   }
 
   unicode.format_table(
     rows,
-    [unicode.Align.left] + List.filled(shown.tasks.size, unicode.Align.right),
+    [unicode.Align.left] + List.filled(chances.tasks.size, unicode.Align.right),
   )
 }
 
 fn describe_cell(cell: RoughChance?) -> Text {
+  // Rounding never passes an open pair off as a barred, impossible or forced one.
+  claim (result == "-") == (cell is none)
+  claim (result == "0%") == (cell is some(:impossible))
+  claim (result == "100%") == (cell is some(:forced))
+
   chance = cell else return "-"
   match chance {
     :impossible => "0%"

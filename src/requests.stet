@@ -1,4 +1,5 @@
 // Finds the pairs that the organizer asks about.
+import ./groups { Choices }
 import ./matrix { Pair }
 import ./roster { Roster }
 
@@ -16,7 +17,17 @@ pub fn pairs_for(roster: Roster, request: Str) -> List<Pair> {
   [Pair { person, task }]
 }
 
+// Whether these are all the allowed pairs, and no others.
+pub spec fn are_the_allowed_pairs(pairs: [Pair], choices: Choices) -> Bool {
+  every pair: Pair {
+    pairs.has(pair)
+      == (pair.person < choices.tasks_of.size and choices.tasks_of[pair.person].has(pair.task))
+  }
+}
+
 pub fn all_allowed(roster: Roster) -> List<Pair> {
+  claim are_the_allowed_pairs(result, roster.choices)
+
   var pairs = List<Pair>()
   for person in 0..roster.choices.tasks_of.size { pairs.append(allowed_for(roster, person)) }
   pairs
