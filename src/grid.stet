@@ -40,7 +40,6 @@ pub fn Grid.of(roster: Roster, allowed: [Pair], tally: Tally) -> Grid {
   blank_row: List<RoughChance?> = List.filled(roster.choices.task_count, none)
   var chances = List.filled(roster.choices.tasks_of.size, blank_row)
   for index, pair in allowed {
-    invariant chances.size == roster.choices.tasks_of.size
     invariant every by_task in chances { by_task.size == roster.choices.task_count }
     invariant if is_counted {
       every person, by_task in chances {
