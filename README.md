@@ -32,9 +32,37 @@ With no pairs it prints just the total, and `--all` prints every allowed pair. A
 standard input. The odds assume that every valid draw is as likely as any other, which isn't so if
 people pull names from a hat one after another.
 
-It exits with 0 for an answer, even of no draws, 1 for a list or a pair that it refuses, 2 for a
-wrong command line or a file that can't be read, and 3 if output was lost. If one of its own checks
-fails, which would be a bug, it prints no answer and exits with 101.
+It exits with 0 for an answer, even of no draws, 1 for a list, a pair or a grid that it refuses, 2
+for a wrong command line or a file that can't be read, and 3 if output was lost. If one of its own
+checks fails, which would be a bug, it prints no answer and exits with 101.
+
+## Every chance in one grid
+`--grid` prints a row for each person and a column for each task, for a plain list or an exchange:
+
+    $ out/draws examples/office.txt --grid
+    6 people, 6 tasks, 2 independent groups
+    Valid draws: 16
+
+    Person  Ann  Bob   Cy   Di    Ed  Flo
+    Ann       -    -  50%  50%    0%    -
+    Bob       -    -  25%  25%     -  50%
+    Cy      31%  31%    -  13%    0%  25%
+    Di      44%  44%  13%    -    0%    -
+    Ed      25%  25%  13%  13%     -  25%
+    Flo       -    -    -    -  100%    -
+
+| Cell | The pair is |
+|-|-|
+| `-` | not allowed |
+| `0%` | allowed, but impossible |
+| `<1%` | possible, with a chance that would round to 0% |
+| `1%` to `99%` | that likely, to the nearest 1% with a tie going up |
+| `>99%` | not forced, with a chance that would round to 100% |
+| `100%` | forced |
+
+Tasks that have a person's name come first, in the people's order, and any others follow as first
+listed. With no tasks there's no grid, and one of over 100 people is refused. `--grid` can't be
+given with `--all` or a pair. It does the same counting as `--all`.
 
 ## Describing an exchange
 For a gift exchange, you can write just what you know. Begin the list with the word `exchange`, and
@@ -110,13 +138,19 @@ tested:
 - A pair is called impossible just if its count is zero, and forced just if there's a draw and the
   pair is in all of them. The odds equal its count over the total. Any other chance is right to the
   nearest 0.01%, and is never rounded to 0% or 100%.
+- The grid has one row for each person and one column for each task, and each cell is right for its
+  own person and task (`Grid.is_exact`). It's `-` just if that pair isn't allowed, and otherwise
+  `0%` just if it's impossible and `100%` just if it's forced. Any other chance is the exact one to
+  the nearest 1%, with a tie going up. The columns' order, the limit of 100, and laying the cells
+  out beside their names are only tested.
 
 **Proved outright:**
 - Given an exchange's rules as they were read, a pair is allowed exactly when it's two different
   people who take part and no rule bars it, whatever the order of the rules (`exchange.stet`).
   Turning its lines into those rules, and putting the names back on the answer, is only tested.
 - An exchange is never answered if one of its lines, as they were read, names someone whom no line
-  introduces. Deciding when two names are the same is only tested.
+  introduces. Deciding when two names are the same, and refusing one that begins with `#`, is only
+  tested.
 - A group's bound is never below its true number of draws, and its total is summed under primes
   whose product exceeds the bound.
 - The limits on runs, chunks, digits and primes keep the largest sums and products that they allow
