@@ -141,8 +141,8 @@ tested:
 - The grid has one row for each person and one column for each task, and each cell is right for its
   own person and task (`Grid.is_exact`). It's `-` just if that pair isn't allowed, and otherwise
   `0%` just if it's impossible and `100%` just if it's forced. Any other chance is the exact one to
-  the nearest 1%, with a tie going up. The columns' order, the limit of 100, and laying the cells
-  out beside their names are only tested.
+  the nearest 1%, with a tie going up, or is marked as one that would round to either end. The
+  columns' order, the limit of 100, and writing the cells out beside their names are only tested.
 
 **Proved outright:**
 - Given an exchange's rules as they were read, a pair is allowed exactly when it's two different
