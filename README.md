@@ -125,64 +125,64 @@ for the total, and from 3 s to over 8 s for `--all`. A list that merges poorly c
 for `--all`, and more with more cores. Without AVX-512, a walk takes a little over twice as long.
 
 ## What's proved, checked and tested
-`src/ways.stet` defines a count of draws. The proofs start from the list as it was read, and end at
-the numbers that are handed to the report.
+The proofs start from the list as it was read, and end at the numbers that are to be printed.
+`src/ways.stet` defines what they mean by a count of draws. These jobs are **only tested**, so every
+rule below depends on tests for them:
+- **Reading** the list and the requests. That includes turning an exchange's lines into rules,
+  deciding when two names are the same, and refusing a name that begins with `#`.
+- **Printing:** writing out each figure, `<1%` or `>99%`, and putting it beside the right names.
+- **Giving an answer at all.** No proof says that a good list is accepted, or that a run never
+  crashes.
 
-**Proved, if Ryser's sum gave the right remainders** (`ryser.sums_were_right`), which is only
-tested:
-- The whole list's total and each pair's count are exact (`tally.count`). That covers the product of
-  the groups, the zero for a pair across groups, and the answer that there's no draw.
-- The primes for a group's total, and those for its pairs, always have a product above the true
-  count, whether they're chosen from the bound or from the total.
+**Proved, if Ryser's sum gave the right remainders.** That sum does the counting itself, and it's
+only tested (`ryser.sums_were_right`).
+- The total and each pair's count are exact, even with several groups or with no draw
+  (`tally.count`).
+- Enough primes are used for the total and for each pair: their product is above the true count in
+  their group.
 - One person's counts add up exactly to the total.
-- A pair is called impossible just if its count is zero, and forced just if there's a draw and the
-  pair is in all of them. The odds equal its count over the total. Any other chance is right to the
-  nearest 0.01%, and is never rounded to 0% or 100%.
+- A pair is impossible (`0%` in the grid) exactly when its count is zero. It's forced (`100%`)
+  exactly when there's a draw and the pair is in every one.
+- A pair's odds equal its count over the total.
+- Any other chance is right to the nearest 0.01%, or 1% in the grid, with a tie going up. One that
+  would round to 0% or 100% is marked as close to that instead.
 - The grid has one row for each person and one column for each task, and each cell is right for its
-  own person and task (`Grid.is_exact`). It's `-` just if that pair isn't allowed, and otherwise
-  `0%` just if it's impossible and `100%` just if it's forced. Any other chance is the exact one to
-  the nearest 1%, with a tie going up, or is marked as one that would round to either end. The
-  columns' order, the limit of 100, and writing the cells out beside their names are only tested.
+  own person and task. It's `-` exactly when that pair isn't allowed (`Grid.is_exact`).
 
-**Proved outright:**
-- Given an exchange's rules as they were read, a pair is allowed exactly when it's two different
-  people who take part and no rule bars it, whatever the order of the rules (`exchange.stet`).
-  Turning its lines into those rules, and putting the names back on the answer, is only tested.
-- An exchange is never answered if one of its lines, as they were read, names someone whom no line
-  introduces. Deciding when two names are the same, and refusing one that begins with `#`, is only
-  tested.
+**Proved, whatever the sum gave:**
+- In an exchange, a pair is allowed exactly when it's two different people who take part and no rule
+  bars it, whatever the order of the rules (`exchange.stet`).
+- An exchange is never answered if one of its lines names someone whom no line introduces.
 - A group's bound is never below its true number of draws, and its total is summed under primes
   whose product exceeds the bound.
-- The limits on runs, chunks, digits and primes keep the largest sums and products that they allow
-  in the range where floats are exact (the lemmas named `…_stay_exact`). That's arithmetic on the
-  code's constants. That the loops keep to those limits is only tested.
 - A list of up to 32 people is never refused for the size of a group. A longer one is refused for
-  that only if one of the groups that were found has over 32.
+  that only if one of the groups that were found has over 32. That those groups are the smallest is
+  only tested.
 
-**Checked as it runs,** which stops rather than print a wrong answer. The proofs above rest on the
-first three, and each has a claim that fails if it's left out. It's only tested that they never stop
-a good run, and that the check of the tasks' counts compares the right numbers.
-- The groups have each person and task once, and can be put in an order in which nobody may take a
-  later group's task.
+**Checked on every run.** If a check fails, the program stops with no answer. The proofs above rest
+on the first three. It's proved that none is left out, but only tested that the check of the tasks'
+counts compares the right numbers.
+- The groups have each person and task once, and no draw can give a person another group's task.
 - If there's said to be no draw, some people have too few choices between them.
-- A reduced fraction equals the pair's count in its group over the group's total.
+- Reducing a fraction hasn't changed its value.
 - For each pair that's asked about inside a group, its person's counts add up exactly to the group's
-  total, and its task's counts are checked too. Usually everyone's pairs are counted, and every
-  task's must add up. If a walk is asked for only a few pairs, it's instead counted again from the
-  tasks' side, under a spare prime. That has to confirm the total, each of those pairs' counts, and
-  the sum of each of their tasks'.
-- The total of a group that has no pair asked about is confirmed under the spare prime. That catches
-  floats that lose a bit, but can miss a slip that's the same under every prime, such as a term that
-  the sieve drops. It isn't a second count for a group of up to eight, whose one exact sum serves
-  for every prime.
+  total, and so do its task's. If a walk is asked for only a few pairs, the tasks are checked by a
+  second count under one spare prime instead, which also has to confirm the total and those pairs.
+- If no pair inside a group is asked about, its total is confirmed under the spare prime. That
+  catches a rounding error, but can miss a slip that's the same under every prime, such as a term
+  that's left out. For a group of up to eight it isn't a second count, since one sum serves for
+  every prime.
 
-**Only tested:** that Ryser's sum gives the right remainders in each of the three ways, which for
-merging and walking includes the floats' rounding; that the groups are the smallest; that fractions
-are in their lowest terms; reading the list and the requests; and writing the numbers out as text.
-The tests compare these with plain counts on random lists of up to 12 people, or 24 if the tasks are
-of a few kinds. They also compare merging with walking, and the floats with integers on the worst
-values that their limits allow. The scripts in `test/` compare the built program with known counts
-for groups of up to 32 people, both merged and walked.
+**Also only tested:**
+- An exchange is answered as the plain list of its allowed pairs is.
+- Fractions are in their lowest terms.
+- The grid's columns come in the right order, and a grid of over 100 people is refused.
+- The floating-point numbers in Ryser's sum never lose a digit. It's proved that the code's limits
+  leave them enough room (the lemmas named `…_stay_exact`), but not that its loops keep to those
+  limits.
 
-It's also only tested that an exchange is answered as the plain list of its allowed pairs is, on
-random exchanges of up to nine people and on one of 1,000.
+The tests compare answers with slow, plain counts on random lists of up to 12 people, or 24 if the
+tasks are of a few kinds, and on random exchanges of up to nine. They also compare merging with
+walking, and the floats with integers on the worst values that their limits allow. The scripts in
+`test/` compare the built program with known counts for groups of up to 32 people, both merged and
+walked, and try an exchange of 1,000.
