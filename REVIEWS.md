@@ -41,3 +41,51 @@ In the inputs, ` / ` separates lines.
 
 The question about `<1%` and `>99%` in NOTES.md is still open. I'd keep them, since SPEC.md calls a
 pair impossible only if its count is zero.
+
+## 2027-01-08, a second review, at daef67a
+**No bug was found.**
+
+### What I tried
+I looked where the review above didn't, mostly with a release built as README.md says, in a fresh
+clone.
+- About 2,900 lists of 9 to 32 people, shaped to strain merging and the floats: repeated rows and
+  columns, staircases, crossing teams, bit patterns, two cliques with a bridge, and bars crowded into
+  a few columns. For 2,339, including 1,424 of over 24 people, the total and every pair's count,
+  lowest terms and chance matched a counter written for this review. Of the rest, 159 had no draw,
+  and for 436 the program's totals agreed with each other.
+- Other processors. A `--no-avx512` build gave the same `--all` on 2,618 of those lists, and so did
+  the release on six exchanges under valgrind, which has no AVX-512. Two exchanges each gave one
+  answer in 200 runs on one to four cores. I didn't try ARM, or a chip without AVX2.
+- 1,500 lists with planted groups, since it's only tested that the groups are the smallest. The
+  number of groups, the total and the person named in a refusal were always right.
+- A search of 3,000 steps for the slowest and the hungriest groups of 30 or 32. None panicked. The
+  most memory that I measured for `--all` was 315 MB.
+- Lists that are hard to match up: triangles of 2,000 people, and chains, rings and shortages of
+  100,000. Also `--all` on 40 groups of 25. None took over 1.1 s.
+- Every order of the four kinds of mistake that NOTES.md ranks, and both examples cut at each byte.
+- Closed and slow streams, links, a file name that isn't UTF-8, UTF-16 text, malformed and repeated
+  requests, and names with `|`, `-`, emoji, Greek, Korean or 200,000 accents.
+
+### For the owner to decide
+None of these is counted as a bug, but the first three give an unintended count with exit 0 and no
+warning. The earlier review's questions are still open. In the inputs, ` / ` separates lines.
+1. **Should other commas separate names, or be refused?** A Chinese keyboard types `，`, so
+   `exchange / household: 小明，小红 / household: 小刚，小丽 / people: 小华` has three people and 2
+   draws, where five people have 16. The Arabic `،`, a semicolon and a spreadsheet's tab join names
+   too. README.md warns of a missing comma, but this organizer has typed every one.
+2. **Should `'` and `’` be the same in a name?** Phones and word processors swap them.
+   `Ann: O'Neil / Bob: O’Neil / O'Neil: Ann` has 1 draw, in which both draw O'Neil, where there's
+   none. An exchange refuses the other spelling in a rule, but lets both be introduced.
+3. **Are `Weiß` and `Weiss` two people?** Ignoring case makes them one. An exchange that introduces
+   both is refused, but a plain list adds their lines up: `Weiß: a / Weiss: b / Al: a, b` has two
+   people and 2 draws, where three people have none.
+4. **Should invisible direction characters be left out when printing?** A pasted name may be wrapped
+   in U+202A and U+202C, or U+2068 and U+2069. It's read as `Ann` and counted rightly, but prints as
+   `�Ann�`.
+5. **Should a request for someone with no choices say so?** Asking for `Ann` with
+   `exchange / people: Ann, Bob, Cy / Ann only: Cy / away: Cy` prints the opening lines, with 0 draws,
+   and not a word about her.
+6. **Should README.md say that ordinary exchanges are among its slowest lists?** With 32 people in
+   households, `--grid` took 0.03 s with last year's draws barred, and 3.4 s with two years'. With no
+   households and three years' it took 6 s, or 28 s on one core without AVX-512. At 28 people, no
+   such exchange took over 0.4 s on four cores.
