@@ -794,3 +794,23 @@ test "an exchange's grid agrees with asking about each pair" (sample: ExchangeSa
 
   expect grid_words(input) == expected
 }
+
+const needs_exchange =
+  "this line belongs in an exchange, which begins with the word `exchange` alone on a line"
+
+test "an exchange whose first line is mistyped or missing is refused" with scenarios {
+  rules = """
+    household: Ann, Bob
+    people: Cy, Di, Ed, Flo
+    Ann never: Flo
+    Bob never: Ed
+    Di never: Flo
+    Flo only: Ed
+    """
+  with_tool(() => {
+    expect run_command("-", input: "# The office\nexchange:\n{rules}\n")
+      == refused("line 2: {needs_exchange}")
+    expect run_command("-", input: "{rules}\n") == refused("line 1: {needs_exchange}")
+    expect run_command("-", input: "{office}\naway: Cy") == refused("line 7: {needs_exchange}")
+  })
+}
