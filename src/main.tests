@@ -1,6 +1,7 @@
 // These tests run the real main on a simulated machine.
 import random
 import tasks
+import unicode
 import server/scenarios { CommandResult, run_command, start_command }
 import ./plain { Sample }
 import ./plain_exchange { ExchangeSample }
@@ -813,4 +814,59 @@ test "an exchange whose first line is mistyped or missing is refused" with scena
     expect run_command("-", input: "{rules}\n") == refused("line 1: {needs_exchange}")
     expect run_command("-", input: "{office}\naway: Cy") == refused("line 7: {needs_exchange}")
   })
+}
+
+// The answer or the refusal.
+fn outcome(lines: [Text], question: Question = :all_pairs) -> Text {
+  answer(lines.join("\n"), question) catch refusal { refusal.message }
+}
+
+// The same words, with other capitals, spaces and invisible characters.
+fn retyped(text: Str, edit rng: random.Rng) -> Text {
+  var typed = ""
+  for char in " {text} ".chars {
+    if char == ' ' {
+      typed.add([" ", "  ", "\u{a0}", "\u{3000}"][rng.below(4)])
+    } else {
+      typed.push_char(if rng.below(2) == 0 { char } else { unicode.upper_char(char) })
+    }
+
+    if rng.below(4) == 0 {
+      typed.add(["\u{200b}", "\u{feff}", "\u{202c}"][rng.below(3)])
+    }
+  }
+
+  typed
+}
+
+test "any line of an exchange is refused anywhere in a plain list" (sample: ExchangeSample) {
+  (described, listed) = (sample.as_exchange(), sample.as_plain_list())
+  var rng = random.new(sample.seed)
+  expect outcome(described[1..]) == "line 1: {needs_exchange}"
+
+  for stray in ["exchange:"] + described[1..] {
+    for at in 0..=listed.size {
+      var lines = copy listed
+      lines.insert(at, retyped(stray, edit rng))
+      expect outcome(lines) == "line {at + 1}: {needs_exchange}"
+    }
+  }
+}
+
+const one_draw = "1 person, 1 task\nValid draws: 1\n"
+
+test "a plain list's person may have any name that doesn't read as an exchange's line" {
+  words: List<Text> = ["exchange", "people", "household", "apart", "away", "never", "only", "Al"]
+  first = each(words)
+  last = each(words)
+  for (name, is_refused) in [
+    ("{last}", words[..5].has(last)),
+    ("{first} {last}", last is "never" | "only"),
+    ("{first} B {last}", last is "never" | "only"),
+    ("{first}{last}", false),
+  ] {
+    expect outcome(["{name}: x"], :pairs([]))
+      == if is_refused { "line 1: {needs_exchange}" } else { one_draw }
+    expect outcome(["Bo: {name}"], :pairs([])) == one_draw
+  }
 }

@@ -55,3 +55,12 @@ pub fn choices(lines: [Line], person: Text) -> List<Text> {
 pub fn plain_text(lines: [Line]) -> Text {
   participants(lines).map(name => "{name}: {choices(lines, name).join(", ")}").join("\n")
 }
+
+// The lines that someone would type for the sample, in each of the two forms.
+pub fn ExchangeSample.as_exchange(self) -> List<Text> {
+  text(@lines()).lines().map(line => "{line}")
+}
+
+pub fn ExchangeSample.as_plain_list(self) -> List<Text> {
+  plain_text(@lines()).lines().map(line => "{line}")
+}
