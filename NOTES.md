@@ -18,12 +18,14 @@
 7. In an exchange, a pair is allowed exactly when it's two different people who take part and no
    line bars it, whatever the order of the lines.
 8. An exchange has the same total, and the same count for each allowed pair, as the plain list of
-   its allowed pairs.
+   its allowed pairs. Someone with a name such as `Away` needs another name in that list.
 9. In an exchange, a name that's introduced nowhere is refused, and never ignored or taken for a new
    person.
 10. Draws are counted by Ryser's sum and no other formula. It may skip zero terms and share updates.
 11. Each cell of the grid speaks of its own row's person and its own column's task, from the same
     exact count that asking for that pair gives.
+12. A list with one of the slips that README.md lists is refused, wherever the line is, and never
+    counted as something else.
 
 ## Other rules
 - Names that differ only in case, in the kind or number of spaces around their words or in how an
@@ -48,7 +50,8 @@
 In a plain list:
 - A person may have several lines, which add up. A pair that's listed twice counts once.
 - Only the listed pairs are allowed, so someone may draw themselves just if their line says so.
-- A task may have any name. More tasks than people are refused, and with fewer there's no draw.
+- A person may be called just `Never` or `Only`, since no name comes before the word.
+- More tasks than people are refused, and with fewer there's no draw.
 - A name is printed as it was first spelled among the people, or among the tasks, and a person's
   choices in the order listed.
 - A request for a person who has no line, or a task that nobody lists, is refused.

@@ -92,6 +92,13 @@ The other lines come in any order and number.
 Introduce each person once, and up to 1,000 in all. A name that's introduced twice, or nowhere, is
 refused. So is one that begins with `#`, since a line such as `#3 never: Ann` is a comment.
 
+## Names, and slips that are refused
+These are refused with the line's number. If several lines can't be read, the first is reported.
+- **An exchange's line in a plain list.** What comes before a plain list's colon can't be
+  `exchange`, `people`, `household`, `apart` or `away`, or a name followed by `never` or `only`.
+  These words are compared as names are. An exchange begins with the word `exchange` alone on a
+  line. Tasks, and people in an exchange, may have such names.
+
 **Check your commas.** In a plain list, or where people are introduced, a missing comma makes one
 name of two. `Ann: Bob Cy` gives Ann one task called "Bob Cy", and `people: Bob Cy` is one person.
 

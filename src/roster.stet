@@ -50,6 +50,7 @@ pub table LineProblem | message: Str {
   stray_control       | "this has a control character, or a line break other than LF or CR LF"
   no_colon            | "expected a person, a colon and their choices, as in `Ann: Bob, Cy`"
   unknown_form        | "expected `people:`, `household:`, `apart:`, `away:`, `NAME never:` or `NAME only:`"
+  needs_exchange      | "this line belongs in an exchange, which begins with the word `exchange` alone on a line"
   many_colons         | "a line may have only one colon"
   many_people         | "a line may have only one person before its colon"
   blank_name          | "a name is missing"
@@ -102,6 +103,7 @@ fn parse_plain(lines: [[u8]]) -> Roster {
 // Returns a person and their choices, or none for a blank line or a comment.
 fn parse_line(bytes: [u8]) -> (Str, List<Str>)? {
   (person, choices) = split_at_colon(try line_text(bytes)) else fail LineProblem.no_colon
+  if is_exchange_heading(person) { fail LineProblem.needs_exchange }
   (parse_name(person), choices)
 }
 

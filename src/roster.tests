@@ -151,8 +151,9 @@ test "names that look different stay apart" {
 
 test "a list is an exchange just if its first line that counts says so" {
   expect parse("# Ours\n\n EXCHANGE \r\npeople: A, B").choices.tasks_of == [[1], [0]]
-  expect parse("exchange:\npeople: A, B").people.spellings == ["exchange", "people"]
-  expect parse("people: A\nexchange") fails :bad_line(2, :no_colon)
+  expect parse("exchange:\npeople: A, B") fails :bad_line(1, :needs_exchange)
+  expect parse("people: A\nexchange") fails :bad_line(1, :needs_exchange)
+  expect parse("Ann: A\nexchange") fails :bad_line(2, :no_colon)
   expect parse("gift exchange\npeople: A") fails :bad_line(1, :no_colon)
 }
 

@@ -66,6 +66,14 @@ fn parse_heading(text: Str) -> Heading {
   }
 }
 
+// Whether the text before a plain list's colon shows that an exchange was meant.
+fn is_exchange_heading(text: Str) -> Bool {
+  key = key_of(text)
+  key is "exchange" | "people" | "household" | "apart" | "away"
+    or key.ends_with(" never")
+    or key.ends_with(" only")
+}
+
 // Everyone is introduced before any rule is read, so that the lines may come in any order.
 fn roster_of_exchange(lines: [ExchangeLine]) -> Roster {
   // A name that's introduced nowhere is refused, wherever it is.
