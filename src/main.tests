@@ -870,3 +870,15 @@ test "a plain list's person may have any name that doesn't read as an exchange's
     expect outcome(["Bo: {name}"], :pairs([])) == one_draw
   }
 }
+
+const late_comment =
+  "a comment needs its own line, and a word in a name can begin with `#` only if a digit follows"
+
+test "a comment at the end of a line is refused" with scenarios {
+  with_tool(() => {
+    expect run_command("-", input: "exchange\npeople: Ann, Bob, Cy # new, maybe\n")
+      == refused("line 2: {late_comment}")
+    expect run_command("-", input: "Ann: wash, dry\nBob: wash\nCy: wash # prefers mornings\n")
+      == refused("line 3: {late_comment}")
+  })
+}
