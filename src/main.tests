@@ -882,3 +882,78 @@ test "a comment at the end of a line is refused" with scenarios {
       == refused("line 3: {late_comment}")
   })
 }
+
+test "a comment is ignored on its own line, and refused on any other" (sample: ExchangeSample) {
+  lines = each(sample.as_exchange(), sample.as_plain_list())
+  meant = outcome(lines)
+  remarks = ["", " new", "new, maybe", " p0, p1", "# 2", " 2 kids", " a; b\tc", "\u{ff12}"]
+  var rng = random.new(sample.seed)
+  for at, line in lines {
+    comment = retyped("#{remarks[rng.below(remarks.size)]}", edit rng)
+    var typed = copy lines
+    typed.insert(at, comment)
+    expect outcome(typed) == meant
+
+    (heading, some(names)) = line.cut(':') else continue
+    typed = copy lines
+    typed[at] = "{heading}:{names}{comment}"
+    expect outcome(typed) == "line {at + 1}: {late_comment}"
+  }
+}
+
+// Every text of up to `most` of these characters.
+fn texts_of(chars: Str, most: Size) -> List<Text> {
+  if most == 0 { return [""] }
+
+  rests = texts_of(chars, most - 1)
+  var texts: List<Text> = [""]
+  for char in chars.chars { texts.extend(rests.map(rest => "{char}{rest}")) }
+  texts
+}
+
+// Tries the name in each place that one can go, which is the `_` on a list's second line.
+fn expect_name_problem(name: Str, problem: Str?) {
+  var lists: List<Text> = ["Al:\n_: x", "Al:\nBo:_", "Al:\nBo: x,_, x"]
+  for line in ["people:_", "household: Al,_, Bo"] { lists.push("exchange\n{line}") }
+  for line in ["_ never: Al", "_\tonly: Al", "Al never:_", "Al only:_", "apart: Al,_", "away:_"] {
+    lists.push("exchange\n{line}\npeople: Al,_")
+  }
+
+  for list in lists {
+    found = outcome([list.replace("_", name)], :pairs([]))
+    if problem is some(message) {
+      expect found == "line 2: {message}"
+    } else {
+      expect found.contains("\nValid draws: ")
+    }
+  }
+}
+
+test "a name is refused for a # just if that begins a word and no digit follows" {
+  for rest in texts_of("#09x \u{200b}", 4) {
+    seen = "C{rest} ".replace("\u{200b}", "")
+    is_comment = [" ##", " #x", " # "].any(start => seen.contains(start))
+    expect_name_problem("C{rest}", if is_comment { late_comment } else { none })
+  }
+}
+
+test "names may look like comments and an exchange's words" with scenarios {
+  input = "# Rooms; classes # and the rest\nNever: C#, away\nAnn Away:\tFlat #2,\tC#\nBob: away, Flat #2, C#\n"
+  expected = """
+    3 people, 3 tasks
+    Valid draws: 3
+
+    Person    Task     Draws  Odds  Chance
+    Never     C#           1   1/3  33.33%
+    Never     away         2   2/3  66.67%
+    Ann Away  Flat #2      2   2/3  66.67%
+    Ann Away  C#           1   1/3  33.33%
+    Bob       away         1   1/3  33.33%
+    Bob       Flat #2      1   1/3  33.33%
+    Bob       C#           1   1/3  33.33%
+
+    """
+  with_tool(() => {
+    expect run_command("- --all", input: input) == CommandResult { stdout: expected }
+  })
+}
