@@ -35,7 +35,7 @@
 - A name can't hold a colon or a comma. A blank name, as after a trailing comma, is refused.
 - A line ends with LF or CR LF. One with another line break or a control character inside it, other
   than a tab, is refused, even if it's a comment.
-- A line that begins with `#` is a comment. Anywhere else, `#` is part of a name.
+- A line that begins with `#` is a comment, even if a digit follows.
 - A person may have no choices, and then there's no draw. A list with nobody in it is refused.
 - A pair that isn't allowed may be asked about, and is impossible.
 - Pairs are printed in the order that they were asked for.
@@ -63,7 +63,7 @@ In an exchange:
   introduced twice and a name that's introduced nowhere are refused, with the line's number and any
   name at fault, as that line spells it.
 - Of several mistakes, a line that can't be read is reported first, then the first name that's
-  introduced twice or with a `#` at its start, then having over 1,000 people, and then a name that's
+  introduced twice or begins like `#3`, then having over 1,000 people, and then a name that's
   introduced nowhere.
 - A name begins with `#` even if invisible characters come first, and can't be introduced even for
   someone who's away.

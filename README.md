@@ -98,6 +98,9 @@ These are refused with the line's number. If several lines can't be read, the fi
   `exchange`, `people`, `household`, `apart` or `away`, or a name followed by `never` or `only`.
   These words are compared as names are. An exchange begins with the word `exchange` alone on a
   line. Tasks, and people in an exchange, may have such names.
+- **A comment at the end of a line.** A comment needs its own line, so no word in a name may begin
+  with `#`, unless a digit from 0 to 9 comes straight after it. `Flat #2` and `C#` are names. So a
+  comment such as `#2 maybe` at the end of a line is still read as part of a name.
 
 **Check your commas.** In a plain list, or where people are introduced, a missing comma makes one
 name of two. `Ann: Bob Cy` gives Ann one task called "Bob Cy", and `people: Bob Cy` is one person.

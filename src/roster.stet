@@ -54,6 +54,7 @@ pub table LineProblem | message: Str {
   many_colons         | "a line may have only one colon"
   many_people         | "a line may have only one person before its colon"
   blank_name          | "a name is missing"
+  late_comment        | "a comment needs its own line, and a word in a name can begin with `#` only if a digit follows"
 }
 
 pub type ListError =
@@ -134,5 +135,13 @@ fn is_stray_control(char: Char) -> Bool {
 
 fn parse_name(text: Str) -> Str {
   if text.chars.all(char => is_blank(char)) { fail LineProblem.blank_name }
+  if holds_comment(text) { fail LineProblem.late_comment }
   unicode.trim(text)
+}
+
+// `Flat #2` and `C#` don't. This reads the key, so that no invisible character can hide a comment.
+fn holds_comment(name: Str) -> Bool {
+  name.has('#') and key_of(name)
+    .split(' ')
+    .any(word => { word.starts_with("#") and word.get(1) is not some('0'..='9') })
 }

@@ -205,11 +205,15 @@ test "an exchange can't introduce a name that begins with #, whatever hides it" 
   heading = each("people", "household")
   name = each("#3", "#", "# Di", "\u{200b}#3", "\u{feff} \u{200e}#3", "#\u{fe0f}\u{20e3}")
   for names in ["{name}", "Di,\u{a0}{name} , Ed", "{name}\naway: {name}"] {
-    expect with_third_line("{heading}: {names}") fails :name_like_comment(3, "{name}")
+    if name.ends_with("3") {
+      expect with_third_line("{heading}: {names}") fails :name_like_comment(3, "{name}")
+    } else {
+      expect with_third_line("{heading}: {names}") fails :bad_line(3, :late_comment)
+    }
   }
 }
 
-test "a # is fine later in an exchange's name, and anywhere in a plain list's task" {
+test "a # before a digit is fine later in an exchange's name, and anywhere in a plain list's task" {
   expect with_third_line("people: Flat #2\nFlat #2 only: Bob").choices.tasks_of[2] == [1]
   expect parse("Ann: #1\n#1: Ann\nBob: #2").tasks.spellings == ["#1", "#2"]
 }
