@@ -957,3 +957,17 @@ test "names may look like comments and an exchange's words" with scenarios {
     expect run_command("- --all", input: input) == CommandResult { stdout: expected }
   })
 }
+
+const wrong_separator =
+  "separate names with `,`, and not with a semicolon, a tab or another kind of comma"
+
+test "names with another separator between them are refused" with scenarios {
+  with_tool(() => {
+    expect run_command(
+      "-",
+      input: "exchange\npeople: 小华\nhousehold: 小明，小红\nhousehold: 小刚，小丽\n",
+    ) == refused("line 3: {wrong_separator}")
+    expect run_command("-", input: "Ann: Bob, Cy\nBob: Ann\tCy\nCy: Bob\n")
+      == refused("line 2: {wrong_separator}")
+  })
+}
