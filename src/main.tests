@@ -971,3 +971,53 @@ test "names with another separator between them are refused" with scenarios {
       == refused("line 2: {wrong_separator}")
   })
 }
+
+const other_separators = "\u{ff0c}\u{3001}\u{60c};\u{ff1b}"
+
+test "a list is refused if any of its commas is another separator" (sample: ExchangeSample) {
+  lines = each(sample.as_exchange(), sample.as_plain_list())
+  separators = "{other_separators}\t".char_list()
+  var rng = random.new(sample.seed)
+  for at, line in lines {
+    for comma in 0..line.size {
+      if line[comma] != ',' { continue }
+
+      separator = retyped("{separators[rng.below(separators.size)]}", edit rng)
+      var typed = copy lines
+      typed[at] = "{line[..comma]}{separator}{line[comma + 1..]}"
+      expect outcome(typed) == "line {at + 1}: {wrong_separator}"
+    }
+  }
+}
+
+test "a name may hold any punctuation but a separator" {
+  for code in 0..=u32(0xffff) {
+    char = Char.of(code) else continue
+    if not unicode.category(char).label.starts_with("P") or char is ',' | ':' | '#' { continue }
+
+    problem: Str? = if other_separators.chars.has(char) { wrong_separator } else { none }
+    for name in ["{char}a", "a{char}b", "a{char}"] { expect_name_problem(name, problem) }
+  }
+}
+
+test "a name is refused for a tab just if that's between its words" {
+  for typed in texts_of("x\t\u{a0}\u{200b}", 5) {
+    pieces = typed.split('\t').filter(piece => piece.has('x'))
+    if pieces.is_empty() { continue }
+
+    expect_name_problem(typed, if pieces.size > 1 { wrong_separator } else { none })
+  }
+}
+
+test "the first line that can't be read is reported, before any other mistake" {
+  slips = [("Cy # new", late_comment), ("Cy; Di", wrong_separator), ("Cy,", "a name is missing")]
+  (first, message) = each(slips)
+  (second, _) = each(slips)
+  for (above, heading) in [
+    ("exchange\npeople: Al, Al, #3\nZed never: Al", "people"),
+    ("Al: t, u, v, w\n\n", "Bo"),
+  ] {
+    expect outcome(["{above}\n{heading}: {first}\n{heading}: {second}\naway: Al"])
+      == "line 4: {message}"
+  }
+}
