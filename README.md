@@ -101,6 +101,9 @@ These are refused with the line's number. If several lines can't be read, the fi
 - **A comment at the end of a line.** A comment needs its own line, so no word in a name may begin
   with `#`, unless a digit from 0 to 9 comes straight after it. `Flat #2` and `C#` are names. So a
   comment such as `#2 maybe` at the end of a line is still read as part of a name.
+- **Another separator.** Separate names with `,`. A name can't hold `，` (U+FF0C), `、` (U+3001),
+  `،` (U+060C), `;` or `；` (U+FF1B), or have a tab between its words. Tabs around a name, or before
+  an exchange's `never` or `only`, are fine.
 
 **Check your commas.** In a plain list, or where people are introduced, a missing comma makes one
 name of two. `Ann: Bob Cy` gives Ann one task called "Bob Cy", and `people: Bob Cy` is one person.

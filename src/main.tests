@@ -638,11 +638,11 @@ test "the grid is left out just if there are no tasks" with scenarios {
 }
 
 test "the grid lines up names by how wide they look, and makes them safe to print" {
-  output = answer("Zoe\u{308}: \u{5c71}\u{7530}\u{592a}\na\tb: x\u{200e}", :grid)
+  output = answer("Zoe\u{308}: \u{5c71}\u{7530}\u{592a}\nab\t\u{200e}: x\u{200e}", :grid)
   expect output.lines()[3..] == [
     "Person  \u{5c71}\u{7530}\u{592a}     x",
     "Zoe\u{308}       100%     -",
-    "a\u{fffd}b          -  100%",
+    "ab\u{fffd}          -  100%",
   ]
 }
 

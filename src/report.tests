@@ -58,7 +58,7 @@ const odd_names: List<Text> = [
   "Al",
   "Zoe\u{308}",
   "\u{5c71}\u{7530}\u{592a}\u{90ce}",
-  "a\tb",
+  "ab\t\u{200b}",
   "x \u{200e}",
   "\u{301}\u{200f}",
   "a|",

@@ -55,6 +55,7 @@ pub table LineProblem | message: Str {
   many_people         | "a line may have only one person before its colon"
   blank_name          | "a name is missing"
   late_comment        | "a comment needs its own line, and a word in a name can begin with `#` only if a digit follows"
+  wrong_separator     | "separate names with `,`, and not with a semicolon, a tab or another kind of comma"
 }
 
 pub type ListError =
@@ -134,8 +135,10 @@ fn is_stray_control(char: Char) -> Bool {
 }
 
 fn parse_name(text: Str) -> Str {
-  if text.chars.all(char => is_blank(char)) { fail LineProblem.blank_name }
-  if holds_comment(text) { fail LineProblem.late_comment }
+  words = unicode.trim_where(text, char => is_blank(char))
+  if words.is_empty() { fail LineProblem.blank_name }
+  if holds_comment(words) { fail LineProblem.late_comment }
+  if words.chars.any(char => is_wrong_separator(char)) { fail LineProblem.wrong_separator }
   unicode.trim(text)
 }
 
@@ -144,4 +147,9 @@ fn holds_comment(name: Str) -> Bool {
   name.has('#') and key_of(name)
     .split(' ')
     .any(word => { word.starts_with("#") and word.get(1) is not some('0'..='9') })
+}
+
+// A spreadsheet's tab, the semicolons, and the commas of Chinese, Japanese and Arabic keyboards.
+fn is_wrong_separator(char: Char) -> Bool {
+  char is '\t' | ';' | '\u{ff1b}' | '\u{ff0c}' | '\u{3001}' | '\u{60c}'
 }

@@ -132,12 +132,18 @@ test "a list reads the same with any invisible character, wherever it is" {
   }
 }
 
-test "a list reads the same with any kind of space, and any number" {
+test "a list reads the same with any kind and number of spaces, but for a tab inside a name" {
   list = each(neighbors, neighbors_exchange)
   meant = parse(list)
   for space in chars_where(char => char == '\t' or unicode.category(char).label == "Zs") {
     for gap in ["{space}", "{space} ", " \u{200b}{space}"] {
-      expect_same_list(list.replace(" ", gap), meant)
+      var typed = list.replace(" ", gap)
+      if space == '\t' {
+        expect parse(typed) fails :bad_line(_, :wrong_separator)
+        typed = typed.replace("Ann{gap}Lee", "Ann Lee")
+      }
+
+      expect_same_list(typed, meant)
     }
   }
 }
