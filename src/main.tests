@@ -1021,3 +1021,20 @@ test "the first line that can't be read is reported, before any other mistake" {
       == "line 4: {message}"
   }
 }
+
+test "a curly apostrophe doesn't make a second name" with scenarios {
+  expected = """
+    3 people, 2 tasks
+    Valid draws: 0
+
+    Person  Task    Draws  Odds      Chance
+    Bob     O'Neil      0     -  impossible
+    O'Neil  Ann         0     -  impossible
+
+    """
+  input = "Ann: O'Neil\nBob: O\u{2019}Neil\nO'Neil: Ann\n"
+  with_tool(() => {
+    expect run_command("- \"Bob:O'Neil\" O\u{2019}Neil", input: input)
+      == CommandResult { stdout: expected }
+  })
+}
