@@ -1038,3 +1038,38 @@ test "a curly apostrophe doesn't make a second name" with scenarios {
       == CommandResult { stdout: expected }
   })
 }
+
+// Gives p3 the name `O'p3's`, and so on, drawing each apostrophe from `kinds`.
+fn with_apostrophes(text: Str, kinds: Str, edit rng: random.Rng) -> Text {
+  var renamed: Text = text, typed = ""
+  for person in 0..=9 { renamed = renamed.replace("p{person}", "O'p{person}'s") }
+  for char in renamed.chars {
+    typed.push_char(
+      if char == '\'' { kinds.char_list()[rng.below(kinds.char_count())] } else { char }
+    )
+  }
+
+  typed
+}
+
+test "the kind of apostrophe changes nothing but how a name is spelled" (sample: ExchangeSample) {
+  // The added lines name someone again, or a stranger.
+  list = each(sample.as_exchange(), sample.as_plain_list()).join("\n")
+    + each("", "\npeople: p0", "\np0: p0", "\naway: p9")
+  asked = each(["p0", "p0:p1"], ["p0:p0", "p0"])
+
+  var rng = random.new(sample.seed), outcomes = List<Text>()
+  for kinds in ["'", "'\u{2018}\u{2019}"] {
+    question = Question.pairs(asked.map(request => with_apostrophes(request, kinds, edit rng)))
+    outcomes.push(outcome([with_apostrophes(list, kinds, edit rng)], question))
+  }
+
+  expect outcomes[1].replace("\u{2018}", "'").replace("\u{2019}", "'") == outcomes[0]
+}
+
+test "a name is printed with the apostrophe that it was first spelled with" {
+  first = each("O'Neil", "O\u{2018}Neil", "O\u{2019}Neil")
+  later = each("O'Neil", "O\u{2018}Neil", "O\u{2019}Neil")
+  expect outcome(["{first}: {first}", "{later}: {later}"], :pairs(["{later}:{later}"]))
+    .ends_with("\n{first}  {first}      1   1/1  forced\n")
+}
