@@ -26,10 +26,11 @@
     exact count that asking for that pair gives.
 12. A list with one of the slips that README.md lists is refused, wherever the line is, and never
     counted as something else.
+13. Changing one of `'`, `‘` and `’` for another never changes a count, or whether a list is accepted.
 
 ## Other rules
-- Names that differ only in case, in the kind or number of spaces around their words or in how an
-  accent was typed are the same name.
+- Any kind or number of spaces around a name's words makes the same name. A request may even have a
+  tab between them.
 - An invisible character, such as a byte order mark, a direction mark or a joiner, makes no
   difference to what a list or a request means.
 - A name can't hold a colon or a comma. A blank name, as after a trailing comma, is refused.

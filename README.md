@@ -93,7 +93,11 @@ Introduce each person once, and up to 1,000 in all. A name that's introduced twi
 refused. So is one that begins with `#`, since a line such as `#3 never: Ann` is a comment.
 
 ## Names, and slips that are refused
-These are refused with the line's number. If several lines can't be read, the first is reported.
+In lists and in requests, two names are the same if they differ only in case, spacing, invisible
+characters, how an accent was typed, or which of `'`, `‘` and `’` they have. Case follows Unicode's
+default rules, so `Weiß` and `Weiss` are one name, and `Işık` and `IŞIK` are two.
+
+These slips are refused with the line's number. Of the lines that can't be read, the first is named.
 - **An exchange's line in a plain list.** What comes before a plain list's colon can't be
   `exchange`, `people`, `household`, `apart` or `away`, or a name followed by `never` or `only`.
   These words are compared as names are. An exchange begins with the word `exchange` alone on a

@@ -17,13 +17,14 @@ fn Names.find_or_add(edit self, name: Str) -> Size {
   number
 }
 
-// Names have the same key if they differ only in case, in how an accent was typed, in invisible
-// characters, or in the kind and number of spaces around their words.
+// Names have the same key if they differ only in case, in how an accent or an apostrophe was typed,
+// in invisible characters, or in the kind and number of spaces around their words.
 fn key_of(name: Str) -> Text {
   if name.bytes.all(byte => byte is '!'..='~') { return unicode.name_key(name) }  // For speed.
 
   visible = unicode.split_where(name, char => is_invisible(char)).join("")
-  unicode.name_key(unicode.words(visible).join(" "))
+  straight = visible.replace("\u{2018}", "'").replace("\u{2019}", "'")
+  unicode.name_key(unicode.words(straight).join(" "))
 }
 
 // Such as a byte order mark or a direction mark, which come with joined files and pasted text. Tags

@@ -247,3 +247,7 @@ test "an exchange may introduce 1,000 people, counting those who are away" {
   expect parse(full).people.spellings == ["Ann"]
   expect parse("{full}household: Bob") fails :too_many_people(1_001)
 }
+
+test "case follows Unicode's default rules, as README.md warns" {
+  expect parse("Weiß:\nWeiss:\nIşık:\nIŞIK:").people.spellings == ["Weiß", "Işık", "IŞIK"]
+}
