@@ -1073,3 +1073,18 @@ test "a name is printed with the apostrophe that it was first spelled with" {
   expect outcome(["{first}: {first}", "{later}: {later}"], :pairs(["{later}:{later}"]))
     .ends_with("\n{first}  {first}      1   1/1  forced\n")
 }
+
+test "a pasted name is printed without the direction controls around it" with scenarios {
+  input = "exchange\npeople: \u{202a}Ann\u{202c}, \u{2068}Bob\u{2069}, Cy\nAnn never: Cy\n"
+  expected = """
+    3 people, 3 tasks, 3 independent groups
+    Valid draws: 1
+
+    Person   Ann   Bob    Cy
+    Ann        -  100%     -
+    Bob       0%     -  100%
+    Cy      100%    0%     -
+
+    """
+  expect_grid(input, expected)
+}
