@@ -1088,3 +1088,42 @@ test "a pasted name is printed without the direction controls around it" with sc
     """
   expect_grid(input, expected)
 }
+
+const direction_controls =
+  "\u{202a}\u{202b}\u{202c}\u{202d}\u{202e}\u{2066}\u{2067}\u{2068}\u{2069}"
+
+fn with_direction_controls(text: Str, edit rng: random.Rng) -> Text {
+  controls = direction_controls.char_list()
+  var typed = ""
+  for char in text.chars {
+    while rng.below(3) == 0 { typed.push_char(controls[rng.below(controls.size)]) }
+    typed.push_char(char)
+  }
+
+  if rng.below(2) == 0 { typed.push_char(controls[rng.below(controls.size)]) }
+  typed
+}
+
+test "all that's printed is as if no direction control had been typed" (sample: ExchangeSample) {
+  // Between them, the added lines and the requests bring up each refusal that names someone.
+  ring = List.filled_by(33, person => "r{person}: r{person}, r{(person + 1) % 33}").join("\n")
+  lists = ["", "people:  p0 ", "people:  #3 ", " Zed  never: p0", "away: p0", "p0 only:  Zed "].map(
+    added => sample.as_exchange() + ["{added}"]
+  )
+    + ["", " Al  B : p0 ", "p0: Zed , Yan", "{ring}"].map(
+      added => sample.as_plain_list() + ["{added}"]
+    )
+
+  var rng = random.new(sample.seed)
+  for lines in lists {
+    pasted = lines.map(line => with_direction_controls(line, edit rng))
+    for question in [Question.all_pairs, Question.grid] {
+      expect outcome(pasted, question) == outcome(lines, question)
+    }
+
+    for request in ["p0", "p0:p0", " Zed ", "p0: Zed"] {
+      expect outcome(pasted, :pairs([with_direction_controls(request, edit rng)]))
+        == outcome(lines, :pairs([request]))
+    }
+  }
+}
