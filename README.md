@@ -97,6 +97,9 @@ In lists and in requests, two names are the same if they differ only in case, sp
 characters, how an accent was typed, or which of `'`, `‘` and `’` they have. Case follows Unicode's
 default rules, so `Weiß` and `Weiss` are one name, and `Işık` and `IŞIK` are two.
 
+A name is printed as it was first spelled, but as if U+202A to U+202E and U+2066 to U+2069 hadn't
+been typed. Pasted names often come wrapped in those invisible characters.
+
 These slips are refused with the line's number. Of the lines that can't be read, the first is named.
 - **An exchange's line in a plain list.** What comes before a plain list's colon can't be
   `exchange`, `people`, `household`, `apart` or `away`, or a name followed by `never` or `only`.

@@ -13,8 +13,20 @@ pub fn Names.find(self, name: Str) -> Size? { @numbers.get(key_of(name)) }
 
 fn Names.find_or_add(edit self, name: Str) -> Size {
   number = @numbers.get_or_insert(key_of(name), @spellings.size)
-  if number == @spellings.size { @spellings.push(name) }
+  if number == @spellings.size { @spellings.push(spelling_of(name)) }
   number
+}
+
+// A name from the list as it's printed, in an answer or a refusal.
+fn spelling_of(name: Str) -> Text { unicode.trim(without_direction_controls(name)) }
+
+pub fn without_direction_controls(text: Str) -> Text {
+  unicode.split_where(text, char => is_direction_control(char)).join("")
+}
+
+// The embeddings, overrides and isolates that pasted names come wrapped in.
+fn is_direction_control(char: Char) -> Bool {
+  char is '\u{202a}'..='\u{202e}' | '\u{2066}'..='\u{2069}'
 }
 
 // Names have the same key if they differ only in case, in how an accent or an apostrophe was typed,

@@ -115,8 +115,14 @@ fn introduce(lines: [ExchangeLine]) -> Names {
           == (before.has(key) or line.names[..at].any(earlier => key_of(earlier) == key))
       }
 
-      if looks_like_comment(name) { fail ListError.name_like_comment(line.number, name) }
-      if introduced.find(name) is not none { fail ListError.introduced_twice(line.number, name) }
+      if looks_like_comment(name) {
+        fail ListError.name_like_comment(line.number, spelling_of(name))
+      }
+
+      if introduced.find(name) is not none {
+        fail ListError.introduced_twice(line.number, spelling_of(name))
+      }
+
       _ = introduced.find_or_add(name)
     }
   }
@@ -151,5 +157,5 @@ fn rules_of(lines: [ExchangeLine], introduced: Names) -> List<Rule> {
 }
 
 fn ExchangeLine.find(self, name: Str, introduced: Names) -> Size {
-  introduced.find(name) else fail ListError.not_introduced(@number, name)
+  introduced.find(name) else fail ListError.not_introduced(@number, spelling_of(name))
 }
