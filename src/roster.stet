@@ -155,11 +155,14 @@ fn parse_name(text: Str) -> Str {
   unicode.trim(text)
 }
 
-// `Flat #2` and `C#` don't. This reads the key, so that no invisible character can hide a comment.
+// This reads the key, so that no invisible character can hide a comment.
 fn holds_comment(name: Str) -> Bool {
-  name.has('#') and key_of(name)
-    .split(' ')
-    .any(word => { word.starts_with("#") and word.get(1) is not some('0'..='9') })
+  name.has('#') and key_of(name).split(' ').any(word => begins_comment(word))
+}
+
+// A digit makes it a number, as in `Flat #2`.
+fn begins_comment(word: Str) -> Bool {
+  word.starts_with("#") and word.get(1) is not some('0'..='9')
 }
 
 // A spreadsheet's tab, the semicolons, and the commas of Chinese, Japanese and Arabic keyboards.
