@@ -1,10 +1,7 @@
 # Notes
 
 ## Open questions about the spec
-- **Are `<1%` and `>99%` right for the grid?** The ticket rounds each chance to a whole percentage,
-  and writes "impossible" and "forced" as `0%` and `100%`. A pair with a chance of 0.3% would then
-  read as impossible, against rules 4 and 5. I kept those rules, so an open pair that would round to
-  0% or 100% is shown as `<1%` or `>99%`. Neither is wider than `100%`.
+None.
 
 ## Rules that must always hold
 1. The total, and each pair's count, is the exact number of valid draws.
@@ -36,6 +33,8 @@
 - A name can't hold a colon or a comma. A blank name, as after a trailing comma, is refused.
 - A line ends with LF or CR LF. One with another line break or a control character inside it, other
   than a tab, is refused, even if it's a comment.
+- A name can't end with a tab and `never` or `only`. That tab is fine just where the word says what
+  kind of line it is.
 - A line that begins with `#` is a comment, even if a digit follows.
 - A person may have no choices, and then there's no draw. A list with nobody in it is refused.
 - A pair that isn't allowed may be asked about, and is impossible.

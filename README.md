@@ -149,8 +149,9 @@ The proofs start from the list as it was read, and end at the numbers that are t
 `src/ways.stet` defines what they mean by a count of draws. These jobs are **only tested**, so every
 rule below depends on tests for them:
 - **Reading** the list and the requests. That includes turning an exchange's lines into rules,
-  deciding when two names are the same, and refusing a name that begins with `#`.
-- **Printing:** writing out each figure, `<1%` or `>99%`, and putting it beside the right names.
+  deciding when two names are the same, and refusing the slips above or a name that begins with `#`.
+- **Printing:** spelling each name, writing out each figure, `<1%` or `>99%`, and putting it beside
+  the right names.
 - **Giving an answer at all.** No proof says that a good list is accepted, or that a run never
   crashes.
 
