@@ -93,9 +93,10 @@ Introduce each person once, and up to 1,000 in all. A name that's introduced twi
 refused. So is one that begins with `#`, since a line such as `#3 never: Ann` is a comment.
 
 ## Names, and slips that are refused
-In lists and in requests, two names are the same if they differ only in case, spacing, invisible
-characters, how an accent was typed, or which of `'`, `‘` and `’` they have. Case follows Unicode's
-default rules, so `Weiß` and `Weiss` are one name, and `Işık` and `IŞIK` are two.
+In lists and in requests, two names are the same if they differ only in case, invisible characters,
+the kind or number of spaces around their words, how an accent was typed, or which of `'`, `‘` and
+`’` they have. Case follows Unicode's default rules, so `Weiß` and `Weiss` are one name, and `Işık`
+and `IŞIK` are two.
 
 A name is printed as it was first spelled, but as if U+202A to U+202E and U+2066 to U+2069 hadn't
 been typed. Pasted names often come wrapped in those invisible characters.
