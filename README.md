@@ -96,7 +96,11 @@ refused. So is one that begins with `#`, since a line such as `#3 never: Ann` is
 In lists and in requests, two names are the same if they differ only in case, invisible characters,
 the kind or number of spaces around their words, how an accent was typed, or which of `'`, `‘` and
 `’` they have. Case follows Unicode's default rules, so `Weiß` and `Weiss` are one name, and `Işık`
-and `IŞIK` are two.
+and `IŞIK` are two. An exchange's words, such as `people` and `never`, are compared in the same way,
+and an invisible character anywhere else makes no difference either.
+
+Blank lines are ignored. So is a comment, which is any line that begins with `#`, even if a digit
+follows.
 
 A name is printed as it was first spelled, but as if U+202A to U+202E and U+2066 to U+2069 hadn't
 been typed. Pasted names often come wrapped in those invisible characters.
