@@ -145,9 +145,14 @@ which starting the process takes 0.7 ms. `python3 bench/load.py out/draws` times
 Asking about all of one person's choices takes about as long as `--all`, since checking their tasks'
 counts takes everyone's.
 
-The slowest lists are dense, but have too little structure to merge. At 32 people those take 0.1 s
-for the total, and from 3 s to over 8 s for `--all`. A list that merges poorly can need over 250 MB
-for `--all`, and more with more cores. Without AVX-512, a walk takes a little over twice as long.
+The slowest lists are dense, but have too little structure to merge. An ordinary exchange of 32
+people with a few years' draws barred can be one of them. With three years' barred, `--grid` took
+0.6 s for one such exchange and 7.8 s for another, but about 0.1 s or less at 28 people. The slowest
+`--all` that has been measured for a group of 32 took 19 s, though its total alone took 0.1 s.
+Without AVX-512, a walk takes a little over twice as long.
+
+A list that merges poorly needs the most memory. The most that has been measured for `--all` is
+315 MB, and more cores would need more.
 
 ## What's proved, checked and tested
 The proofs start from the list as it was read, and end at the numbers that are to be printed.
