@@ -3,6 +3,7 @@ import random
 import tasks
 import unicode
 import server/scenarios { CommandResult, run_command, start_command }
+import ./answers { Refusal }
 import ./plain { Sample }
 import ./plain_exchange { ExchangeSample }
 
