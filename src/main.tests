@@ -4,10 +4,18 @@ import tasks
 import unicode
 import server/scenarios { CommandResult, run_command, start_command }
 import ./answers { Refusal }
+import ./helpers {
+  expect_grid, office, office_exchange, outcome, outcome_of_bytes, refused, retyped, ring_of_33,
+}
 import ./plain { Sample }
 import ./plain_exchange { ExchangeSample }
 
-const office = """
+// The machine has one file, `office`.
+pub fn with_tool(scene: fn()) {
+  scenarios.run(main, autostart: false, files: [("office", office)], scene)
+}
+
+const five_friends = """
   # Nobody draws themselves, and Ann and Bob are a couple.
   Ann: Cy, Di, Ed
   Bob: Cy, Di, Ed
@@ -16,17 +24,10 @@ const office = """
   Ed: Ann, Bob, Cy, Di
   """
 
-fn with_tool(scene: fn()) {
-  scenarios.run(main, autostart: false, files: [("office", office)], scene)
-}
-
-fn refused(message: Str) -> CommandResult {
-  CommandResult { exit_code: 1, stderr: "draws: {message}\n" }
-}
-
 test "it prints the number of draws" with scenarios {
   with_tool(() => {
-    expect run_command("office") == CommandResult { stdout: "5 people, 5 tasks\nValid draws: 24\n" }
+    expect run_command("-", input: five_friends)
+      == CommandResult { stdout: "5 people, 5 tasks\nValid draws: 24\n" }
     expect run_command("-", input: "A: x, y\nB: x, y\nC: x, z")
       == CommandResult { stdout: "3 people, 3 tasks, 2 independent groups\nValid draws: 2\n" }
     expect run_command("-", input: "A: x\nB: x")
@@ -48,12 +49,9 @@ test "it prints the odds of the pairs and people that are asked about" with scen
 
     """
   with_tool(() => {
-    expect run_command("office Cy ann:BOB") == CommandResult { stdout: expected }
+    expect run_command("- Cy ann:BOB", input: five_friends) == CommandResult { stdout: expected }
   })
 }
-
-const example: [u8] = embed "../examples/office.txt"
-const exchange_example: [u8] = embed "../examples/exchange.txt"
 
 test "the example prints what README.md shows" with scenarios {
   expected = """
@@ -68,9 +66,8 @@ test "the example prints what README.md shows" with scenarios {
 
     """
   with_tool(() => {
-    expect run_command("- Ann Flo:Ed", input: example) == CommandResult { stdout: expected }
-    expect run_command("- Ann Flo:Ed", input: exchange_example)
-      == CommandResult { stdout: expected }
+    expect run_command("- Ann Flo:Ed", input: office) == CommandResult { stdout: expected }
+    expect run_command("- Ann Flo:Ed", input: office_exchange) == CommandResult { stdout: expected }
   })
 }
 
@@ -143,8 +140,8 @@ test "all that it prints matches a plain count" (sample: Sample) {
 
 test "a name that isn't in the list is refused" with scenarios {
   with_tool(() => {
-    expect run_command("office Ann Flo:Ann") == refused("\"Flo\" has no line in the list")
-    expect run_command("office Ann:Flo") == refused("\"Flo\" isn't among anyone's choices")
+    expect run_command("office Ann Zed:Ann") == refused("\"Zed\" has no line in the list")
+    expect run_command("office Ann:Zed") == refused("\"Zed\" isn't among anyone's choices")
     expect run_command("office Ann:Cy:Di") == refused("\"Cy:Di\" isn't among anyone's choices")
     expect run_command("office Ann:Cy,Di") == refused("\"Cy,Di\" isn't among anyone's choices")
     expect run_command("office :Cy") == refused("\"\" has no line in the list")
@@ -190,12 +187,16 @@ test "a character that can't be seen doesn't change the count" with scenarios {
   })
 }
 
+fn group_too_large(first: Str) -> CommandResult {
+  refused(
+    "{first} is in a group of 33 people whose draws depend on each other, "
+      + "and the most that can be counted is 32"
+  )
+}
+
 test "a group that's too large is refused" with scenarios {
-  ring = List.filled_by(33, person => "p{person}: t{person}, t{(person + 1) % 33}").join("\n")
   with_tool(() => {
-    expect run_command("-", input: ring) == refused(
-      "p0 is in a group of 33 people whose draws depend on each other, and the most that can be counted is 32"
-    )
+    expect run_command("-", input: ring_of_33("P", "T")) == group_too_large("P1")
   })
 }
 
@@ -207,9 +208,7 @@ test "of two groups that are too large, the first in the list is named" {
     input.add("p{person}: t{person}, t{next}\n")
   }
 
-  expect (answer(input, :pairs([])) catch refusal { refusal.message }).starts_with(
-    "p0 is in a group of 34 people"
-  )
+  expect outcome([input], :pairs([])).starts_with("p0 is in a group of 34 people")
 }
 
 test "a wrong command line or a missing file ends with 2" with scenarios {
@@ -233,7 +232,7 @@ test "a reader that goes away ends the tool with 141" with scenarios {
   })
 }
 
-const office_exchange = """
+const every_kind_of_line = """
   exchange
   household: Ann, Bob
   people: Cy, Di, Ed, Flo
@@ -248,13 +247,13 @@ test "a damaged list is answered or refused, without a panic or a hang" (
   position: u16,
   new_byte: u8?,
 ) {
-  var input = copy each(office, office_exchange).bytes
+  var input = copy each(office, every_kind_of_line).bytes
   index = Int(position) % input.size
   if new_byte is some(byte) { input[index] = byte } else { input.truncate(index) }
 
   question = each(Question.all_pairs, Question.grid)
   text = tasks.isolated(limits: tasks.Limits { cpu: :total(5s), memory: 1 << 28 }, () => {
-    answer(input, question) catch refusal { refusal.message }
+    outcome_of_bytes(input, question)
   })
 
   expect not text.is_empty()
@@ -298,17 +297,6 @@ test "a request for someone who's away, or was never introduced, is refused" wit
 }
 
 test "a pair that an exchange bars is impossible" with scenarios {
-  input = """
-    # The office, as its organizer knows it.
-
-    exchange
-    household: Ann, Bob
-    people: Cy, Di, Ed, Flo
-    Ann never: Flo
-    Bob never: Ed
-    Di never: Flo
-    Flo only: Ed
-    """
   expected = """
     6 people, 6 tasks, 2 independent groups
     Valid draws: 16
@@ -323,7 +311,7 @@ test "a pair that an exchange bars is impossible" with scenarios {
 
     """
   with_tool(() => {
-    expect run_command("- Ann Flo:Ed Bob:Ann Ed:Bob", input: input)
+    expect run_command("- Ann Flo:Ed Bob:Ann Ed:Bob", input: office_exchange)
       == CommandResult { stdout: expected }
   })
 }
@@ -474,9 +462,7 @@ test "a mistake in an exchange is refused" with scenarios {
     expect run_command("-", input: "exchange\npeople: {crowd.join(",")}")
       == refused("the exchange introduces 1,001 people, and the most that it may is 1,000")
     expect run_command("-", input: "exchange\npeople: {crowd[..34].join(",")}\naway: p0")
-      == refused(
-        "p1 is in a group of 33 people whose draws depend on each other, and the most that can be counted is 32"
-      )
+      == group_too_large("p1")
   })
 }
 
@@ -509,30 +495,13 @@ test "an exchange with any one name misspelled in a rule is refused" (sample: Ex
         typed[index].person = "q"
       }
 
-      message = answer(plain_exchange.text(typed), :pairs([])) catch refusal { refusal.message }
+      message = outcome([plain_exchange.text(typed)], :pairs([]))
       expect message.starts_with("line {index + 2}: \"q\" isn't introduced")
     }
   }
 }
 
-fn expect_grid(input: [u8], expected: Str) {
-  with_tool(() => {
-    expect run_command("- --grid", input: input) == CommandResult { stdout: expected }
-  })
-}
-
 test "the grid shows barred, impossible, open and forced pairs" with scenarios {
-  input = """
-    # The office, as its organizer knows it.
-
-    exchange
-    household: Ann, Bob
-    people: Cy, Di, Ed, Flo
-    Ann never: Flo
-    Bob never: Ed
-    Di never: Flo
-    Flo only: Ed
-    """
   expected = """
     6 people, 6 tasks, 2 independent groups
     Valid draws: 16
@@ -546,8 +515,8 @@ test "the grid shows barred, impossible, open and forced pairs" with scenarios {
     Flo       -    -    -    -  100%    -
 
     """
-  expect_grid(input, expected)
-  expect_grid(example, expected)
+  expect_grid(office_exchange, expected)
+  expect_grid(office, expected)
 }
 
 test "the grid has the tasks with people's names first, spelled as tasks" with scenarios {
@@ -703,9 +672,8 @@ test "too many rows are reported before a group that's too large" with scenarios
   with_tool(() => {
     expect run_command("- --grid", input: "exchange\npeople: {crowd.join(",")}")
       == too_many_rows("101")
-    expect run_command("- --grid", input: "exchange\npeople: {crowd[..33].join(",")}") == refused(
-      "p0 is in a group of 33 people whose draws depend on each other, and the most that can be counted is 32"
-    )
+    expect run_command("- --grid", input: "exchange\npeople: {crowd[..33].join(",")}")
+      == group_too_large("p0")
   })
 }
 
@@ -801,43 +769,13 @@ const needs_exchange =
   "this line belongs in an exchange, which begins with the word `exchange` alone on a line"
 
 test "an exchange whose first line is mistyped or missing is refused" with scenarios {
-  rules = """
-    household: Ann, Bob
-    people: Cy, Di, Ed, Flo
-    Ann never: Flo
-    Bob never: Ed
-    Di never: Flo
-    Flo only: Ed
-    """
+  (comment, some(rules)) = office_exchange.cut_text("exchange\n") else panic("it's an exchange")
   with_tool(() => {
-    expect run_command("-", input: "# The office\nexchange:\n{rules}\n")
+    expect run_command("-", input: "{comment}exchange:\n{rules}")
       == refused("line 2: {needs_exchange}")
-    expect run_command("-", input: "{rules}\n") == refused("line 1: {needs_exchange}")
-    expect run_command("-", input: "{office}\naway: Cy") == refused("line 7: {needs_exchange}")
+    expect run_command("-", input: rules) == refused("line 1: {needs_exchange}")
+    expect run_command("-", input: "{office}away: Cy") == refused("line 8: {needs_exchange}")
   })
-}
-
-// The answer or the refusal.
-fn outcome(lines: [Text], question: Question = :all_pairs) -> Text {
-  answer(lines.join("\n"), question) catch refusal { refusal.message }
-}
-
-// The same words, with other capitals, spaces and invisible characters.
-fn retyped(text: Str, edit rng: random.Rng) -> Text {
-  var typed = ""
-  for char in " {text} ".chars {
-    if char == ' ' {
-      typed.add([" ", "  ", "\u{a0}", "\u{3000}"][rng.below(4)])
-    } else {
-      typed.push_char(if rng.below(2) == 0 { char } else { unicode.upper_char(char) })
-    }
-
-    if rng.below(4) == 0 {
-      typed.add(["\u{200b}", "\u{feff}", "\u{202c}"][rng.below(3)])
-    }
-  }
-
-  typed
 }
 
 test "any line of an exchange is refused anywhere in a plain list" (sample: ExchangeSample) {
@@ -1107,7 +1045,7 @@ fn with_direction_controls(text: Str, edit rng: random.Rng) -> Text {
 
 test "all that's printed is as if no direction control had been typed" (sample: ExchangeSample) {
   // Between them, the added lines and the requests bring up each refusal that names someone.
-  ring = List.filled_by(33, person => "r{person}: r{person}, r{(person + 1) % 33}").join("\n")
+  ring = ring_of_33("r", "r")
   lists = ["", "people:  p0 ", "people:  #3 ", " Zed  never: p0", "away: p0", "p0 only:  Zed "].map(
     added => sample.as_exchange() + ["{added}"]
   )

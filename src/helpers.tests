@@ -1,0 +1,52 @@
+// The lists and helpers that the tests of several subjects share.
+import random
+import unicode
+import server/scenarios { CommandResult, run_command }
+import ./answers { Question, answer }
+import ./main { with_tool }
+
+// The same six people, in each of the two forms.
+pub const office: Str = embed "../examples/office.txt"
+pub const office_exchange: Str = embed "../examples/exchange.txt"
+
+// One group that's just too large. Its names are these prefixes and a number from 1.
+pub fn ring_of_33(person: Str, task: Str) -> Text {
+  List.filled_by(33, k => "{person}{k + 1}: {task}{k + 1}, {task}{(k + 1) % 33 + 1}").join("\n")
+}
+
+// The answer or the refusal.
+pub fn outcome(lines: [Text], question: Question = :all_pairs) -> Text {
+  outcome_of_bytes(lines.join("\n"), question)
+}
+
+pub fn outcome_of_bytes(input: [u8], question: Question) -> Text {
+  answer(input, question) catch refusal { refusal.message }
+}
+
+pub fn refused(message: Str) -> CommandResult {
+  CommandResult { exit_code: 1, stderr: "draws: {message}\n" }
+}
+
+pub fn expect_grid(input: [u8], expected: Str) {
+  with_tool(() => {
+    expect run_command("- --grid", input: input) == CommandResult { stdout: expected }
+  })
+}
+
+// The same words, with other capitals, spaces and invisible characters.
+pub fn retyped(text: Str, edit rng: random.Rng) -> Text {
+  var typed = ""
+  for char in " {text} ".chars {
+    if char == ' ' {
+      typed.add([" ", "  ", "\u{a0}", "\u{3000}"][rng.below(4)])
+    } else {
+      typed.push_char(if rng.below(2) == 0 { char } else { unicode.upper_char(char) })
+    }
+
+    if rng.below(4) == 0 {
+      typed.add(["\u{200b}", "\u{feff}", "\u{202c}"][rng.below(3)])
+    }
+  }
+
+  typed
+}
