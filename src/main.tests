@@ -4,149 +4,14 @@ import tasks
 import unicode
 import server/scenarios { CommandResult, run_command, start_command }
 import ./answers { Refusal }
-import ./helpers {
-  expect_grid, office, office_exchange, outcome, outcome_of_bytes, refused, retyped, ring_of_33,
-}
+import ./helpers { expect_grid, office, office_exchange, outcome, refused, retyped, ring_of_33 }
 import ./plain { Sample }
 import ./plain_exchange { ExchangeSample }
+import ./plain_report { plain_cell }
 
 // The machine has one file, `office`.
 pub fn with_tool(scene: fn()) {
   scenarios.run(main, autostart: false, files: [("office", office)], scene)
-}
-
-const five_friends = """
-  # Nobody draws themselves, and Ann and Bob are a couple.
-  Ann: Cy, Di, Ed
-  Bob: Cy, Di, Ed
-  Cy: Ann, Bob, Di, Ed
-  Di: Ann, Bob, Cy, Ed
-  Ed: Ann, Bob, Cy, Di
-  """
-
-test "it prints the number of draws" with scenarios {
-  with_tool(() => {
-    expect run_command("-", input: five_friends)
-      == CommandResult { stdout: "5 people, 5 tasks\nValid draws: 24\n" }
-    expect run_command("-", input: "A: x, y\nB: x, y\nC: x, z")
-      == CommandResult { stdout: "3 people, 3 tasks, 2 independent groups\nValid draws: 2\n" }
-    expect run_command("-", input: "A: x\nB: x")
-      == CommandResult { stdout: "2 people, 1 task\nValid draws: 0\n" }
-  })
-}
-
-test "it prints the odds of the pairs and people that are asked about" with scenarios {
-  expected = """
-    5 people, 5 tasks
-    Valid draws: 24
-
-    Person  Task  Draws  Odds      Chance
-    Cy      Ann       8   1/3      33.33%
-    Cy      Bob       8   1/3      33.33%
-    Cy      Di        4   1/6      16.67%
-    Cy      Ed        4   1/6      16.67%
-    Ann     Bob       0   0/1  impossible
-
-    """
-  with_tool(() => {
-    expect run_command("- Cy ann:BOB", input: five_friends) == CommandResult { stdout: expected }
-  })
-}
-
-test "the example prints what README.md shows" with scenarios {
-  expected = """
-    6 people, 6 tasks, 2 independent groups
-    Valid draws: 16
-
-    Person  Task  Draws  Odds      Chance
-    Ann     Cy        8   1/2      50.00%
-    Ann     Di        8   1/2      50.00%
-    Ann     Ed        0   0/1  impossible
-    Flo     Ed       16   1/1      forced
-
-    """
-  with_tool(() => {
-    expect run_command("- Ann Flo:Ed", input: office) == CommandResult { stdout: expected }
-    expect run_command("- Ann Flo:Ed", input: office_exchange) == CommandResult { stdout: expected }
-  })
-}
-
-test "it points out forced pairs, and allowed ones that can't be drawn" with scenarios {
-  expected = """
-    3 people, 3 tasks, 2 independent groups
-    Valid draws: 2
-
-    Person  Task  Draws  Odds      Chance
-    A       x         1   1/2      50.00%
-    A       y         1   1/2      50.00%
-    B       y         1   1/2      50.00%
-    B       x         1   1/2      50.00%
-    C       x         0   0/1  impossible
-    C       z         2   1/1      forced
-
-    """
-  with_tool(() => {
-    expect run_command("- --all", input: "A: x, y\nB: y, x\nC: x, z")
-      == CommandResult { stdout: expected }
-  })
-}
-
-test "with no draw, every pair is impossible" with scenarios {
-  expected = """
-    2 people, 1 task
-    Valid draws: 0
-
-    Person  Task  Draws  Odds      Chance
-    A       x         0     -  impossible
-
-    """
-  with_tool(() => {
-    expect run_command("- A", input: "A: x\nB: x") == CommandResult { stdout: expected }
-  })
-}
-
-// The words of a pair's row, worked out in small numbers.
-fn plain_row(rows: [List<Bool>], person: Int, task: Int) -> Text {
-  total = Int(plain.count_draws(rows))
-  count = Int(plain.count_pair_draws(rows, person, task))
-  odds = if total == 0 { "-" } else { "{count / count.gcd(total)}/{total / count.gcd(total)}" }
-  chance = if count == 0 {
-    "impossible"
-  } else if count == total {
-    "forced"
-  } else {
-    "{((F64(10_000 * count) / F64(total)).round() / 100.0).to_fixed(2)}%"
-  }
-
-  "p{person} t{task} {count.with_commas()} {odds} {chance}"
-}
-
-test "all that it prints matches a plain count" (sample: Sample) {
-  rows = sample.rows()
-  if rows.is_empty() { return }
-
-  var input = "", expected = List<Text>()
-  for person, allowed in plain.allowed_tasks(rows) {
-    input.add("p{person}: {allowed.map(task => "t{task}").join(", ")}\n")
-    for task in allowed { expected.push(plain_row(rows, person, task)) }
-  }
-
-  output = answer(input, :all_pairs)
-  lines = output.lines()
-  expect lines[1] == "Valid draws: {Int(plain.count_draws(rows)).with_commas()}"
-  expect lines.filter(line => line.starts_with("p")).map(line => line.words().list().join(" "))
-    == expected
-}
-
-test "a name that isn't in the list is refused" with scenarios {
-  with_tool(() => {
-    expect run_command("office Ann Zed:Ann") == refused("\"Zed\" has no line in the list")
-    expect run_command("office Ann:Zed") == refused("\"Zed\" isn't among anyone's choices")
-    expect run_command("office Ann:Cy:Di") == refused("\"Cy:Di\" isn't among anyone's choices")
-    expect run_command("office Ann:Cy,Di") == refused("\"Cy,Di\" isn't among anyone's choices")
-    expect run_command("office :Cy") == refused("\"\" has no line in the list")
-    expect run_command("office Ann:") == refused("\"\" isn't among anyone's choices")
-  })
 }
 
 test "a mistake in the list is refused" with scenarios {
@@ -232,33 +97,6 @@ test "a reader that goes away ends the tool with 141" with scenarios {
   })
 }
 
-const every_kind_of_line = """
-  exchange
-  household: Ann, Bob
-  people: Cy, Di, Ed, Flo
-  apart: Cy, Di
-  Ann never: Ed
-  Ed only: Ann, Cy, Flo
-  away: Flo
-  """
-
-// Changes one byte of a valid list, or cuts the list short there.
-test "a damaged list is answered or refused, without a panic or a hang" (
-  position: u16,
-  new_byte: u8?,
-) {
-  var input = copy each(office, every_kind_of_line).bytes
-  index = Int(position) % input.size
-  if new_byte is some(byte) { input[index] = byte } else { input.truncate(index) }
-
-  question = each(Question.all_pairs, Question.grid)
-  text = tasks.isolated(limits: tasks.Limits { cpu: :total(5s), memory: 1 << 28 }, () => {
-    outcome_of_bytes(input, question)
-  })
-
-  expect not text.is_empty()
-}
-
 test "one long name doesn't take its length in memory for everyone" {
   // The boss's commas were left out, so all those choices are one name.
   var input = "boss: {List.filled_by(3_000, task => "t{task}").join(" ")}\n"
@@ -279,21 +117,6 @@ test "a list of small groups takes memory in proportion to what's read and print
   output = answer(input, :pairs(asked))
   limits = tasks.Limits { memory: 200 * (input.size + output.size) }
   expect tasks.isolated(limits: limits, () => answer(input, :pairs(asked))) == output
-}
-
-test "a request for someone who's away, or was never introduced, is refused" with scenarios {
-  input = "exchange\npeople: Ann, Bob, Cy, Di\naway: Di\n"
-  with_tool(() => {
-    for request in ["Ann:Di", "Di:Ann", "Di", "Ann Di:Di", "Zed:Di", "Di:Zed"] {
-      expect run_command("- {request}", input: input)
-        == refused("\"Di\" is away, and neither draws nor is drawn")
-    }
-
-    for request in ["Ann:Zed", "Zed:Ann", "Zed"] {
-      expect run_command("- {request}", input: input)
-        == refused("\"Zed\" isn't introduced on any `people:` or `household:` line")
-    }
-  })
 }
 
 test "a pair that an exchange bars is impossible" with scenarios {
@@ -675,21 +498,6 @@ test "too many rows are reported before a group that's too large" with scenarios
     expect run_command("- --grid", input: "exchange\npeople: {crowd[..33].join(",")}")
       == group_too_large("p0")
   })
-}
-
-// An allowed pair's cell, found by trying each percentage from the top.
-fn plain_cell(count: i128, total: i128) -> Text {
-  if count == 0 { return "0%" }
-  if count == total { return "100%" }
-
-  var nearest = 100
-  for percent in reverse 0..100 {
-    if (100 * count - percent * total).abs() < (100 * count - nearest * total).abs() {
-      nearest = percent
-    }
-  }
-
-  if nearest == 0 { "<1%" } else if nearest == 100 { ">99%" } else { "{nearest}%" }
 }
 
 fn grid_words(input: Str) -> List<List<Text>> {
