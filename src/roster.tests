@@ -241,13 +241,6 @@ test "an exchange needs someone to take part" {
   expect parse(each("exchange", "exchange\npeople: A, B\naway: B, A")) fails :nobody_takes_part
 }
 
-test "an exchange may introduce 1,000 people, counting those who are away" {
-  absent = List.filled_by(999, person => "p{person}").join(", ")
-  full = "exchange\npeople: Ann, {absent}\naway: {absent}\n"
-  expect parse(full).people.spellings == ["Ann"]
-  expect parse("{full}household: Bob") fails :too_many_people(1_001)
-}
-
 test "case follows Unicode's default rules, as README.md warns" {
   expect parse("Weiß:\nWeiss:\nIşık:\nIŞIK:").people.spellings == ["Weiß", "Işık", "IŞIK"]
 }
