@@ -9,6 +9,31 @@ import ./main { with_tool }
 pub const office: Str = embed "../examples/office.txt"
 pub const office_exchange: Str = embed "../examples/exchange.txt"
 
+// Lists with comments, accents and a name of two words, for tests to put odd characters in.
+pub const neighbors = """
+  # Our street
+  Ann Lee: Bob, Zo\u{eb}
+
+  # New this year
+  Bob: Ann Lee
+  Zoe\u{308}: Bob, Ann Lee
+  Di:
+  # Also: Bob
+  Bob: Zo\u{eb}
+  """
+
+pub const neighbors_exchange = """
+  # Our street
+  exchange
+  household: Ann Lee, Bob
+  # New this year
+  people: Zo\u{eb}, Di, Ed
+  apart: Bob, Di
+  Ann Lee never: Zoe\u{308}
+  Di only: Ann Lee
+  away: Ed
+  """
+
 // One group that's just too large. Its names are these prefixes and a number from 1.
 pub fn ring_of_33(person: Str, task: Str) -> Text {
   List.filled_by(33, k => "{person}{k + 1}: {task}{k + 1}, {task}{(k + 1) % 33 + 1}").join("\n")
@@ -49,4 +74,28 @@ pub fn retyped(text: Str, edit rng: random.Rng) -> Text {
   }
 
   typed
+}
+
+pub fn chars_where(is_wanted: fn(Char) -> Bool) -> List<Char> {
+  var found = List<Char>()
+  for code in 0..=u32(0x10_ffff) {
+    if Char.of(code) is some(char) and is_wanted(char) { found.push(char) }
+  }
+
+  found
+}
+
+// Each way to put the character into the text, or in place of one `replaced`.
+pub fn placings(text: Str, added: Char, replaced: Char? = none) -> List<Text> {
+  var found: List<Text> = ["{text}{added}"], at = 0
+  for char in text.chars {
+    found.push("{text[..at]}{added}{text[at..]}")
+    if char == replaced {
+      found.push("{text[..at]}{added}{text[at + char.utf8_size()..]}")
+    }
+
+    at += char.utf8_size()
+  }
+
+  found
 }

@@ -2,7 +2,7 @@
 import random
 import unicode
 import server/scenarios { CommandResult, run_command, start_command }
-import ./helpers { expect_grid, office, office_exchange, outcome, refused, retyped, ring_of_33 }
+import ./helpers { office, office_exchange, outcome, refused, retyped }
 import ./plain_exchange { ExchangeSample }
 
 // The machine has one file, `office`.
@@ -30,21 +30,6 @@ test "a stray line break or control character is refused" with scenarios {
 
     // This is UTF-16 with no byte order mark.
     expect run_command("-", input: "\0A\0:\0x\0\n\0B\0:\0x") == refused("line 1: {stray}")
-  })
-}
-
-test "a character that can't be seen doesn't change the count" with scenarios {
-  with_tool(() => {
-    // Two files were joined, and each began with a byte order mark.
-    expect run_command("-", input: "\u{feff}A: x\nB: y\n\u{feff}A: y\nB: x\n")
-      == CommandResult { stdout: "2 people, 2 tasks\nValid draws: 2\n" }
-
-    for pasted in ["wash up\u{200e}", "wash\u{a0}up"] {
-      expect run_command("-", input: "A: wash up\nB: {pasted}")
-        == CommandResult { stdout: "2 people, 1 task\nValid draws: 0\n" }
-    }
-
-    expect run_command("-", input: "A: x\nB: x,\u{200b}") == refused("line 2: a name is missing")
   })
 }
 
@@ -274,111 +259,5 @@ test "the first line that can't be read is reported, before any other mistake" {
   ] {
     expect outcome(["{above}\n{heading}: {first}\n{heading}: {second}\naway: Al"])
       == "line 4: {message}"
-  }
-}
-
-test "a curly apostrophe doesn't make a second name" with scenarios {
-  expected = """
-    3 people, 2 tasks
-    Valid draws: 0
-
-    Person  Task    Draws  Odds      Chance
-    Bob     O'Neil      0     -  impossible
-    O'Neil  Ann         0     -  impossible
-
-    """
-  input = "Ann: O'Neil\nBob: O\u{2019}Neil\nO'Neil: Ann\n"
-  with_tool(() => {
-    expect run_command("- \"Bob:O'Neil\" O\u{2019}Neil", input: input)
-      == CommandResult { stdout: expected }
-  })
-}
-
-// Gives p3 the name `O'p3's`, and so on, drawing each apostrophe from `kinds`.
-fn with_apostrophes(text: Str, kinds: Str, edit rng: random.Rng) -> Text {
-  var renamed: Text = text, typed = ""
-  for person in 0..=9 { renamed = renamed.replace("p{person}", "O'p{person}'s") }
-  for char in renamed.chars {
-    typed.push_char(
-      if char == '\'' { kinds.char_list()[rng.below(kinds.char_count())] } else { char }
-    )
-  }
-
-  typed
-}
-
-test "the kind of apostrophe changes nothing but how a name is spelled" (sample: ExchangeSample) {
-  // The added lines name someone again, or a stranger.
-  list = each(sample.as_exchange(), sample.as_plain_list()).join("\n")
-    + each("", "\npeople: p0", "\np0: p0", "\naway: p9")
-  asked = each(["p0", "p0:p1"], ["p0:p0", "p0"])
-
-  var rng = random.new(sample.seed), outcomes = List<Text>()
-  for kinds in ["'", "'\u{2018}\u{2019}"] {
-    question = Question.pairs(asked.map(request => with_apostrophes(request, kinds, edit rng)))
-    outcomes.push(outcome([with_apostrophes(list, kinds, edit rng)], question))
-  }
-
-  expect outcomes[1].replace("\u{2018}", "'").replace("\u{2019}", "'") == outcomes[0]
-}
-
-test "a name is printed with the apostrophe that it was first spelled with" {
-  first = each("O'Neil", "O\u{2018}Neil", "O\u{2019}Neil")
-  later = each("O'Neil", "O\u{2018}Neil", "O\u{2019}Neil")
-  expect outcome(["{first}: {first}", "{later}: {later}"], :pairs(["{later}:{later}"]))
-    .ends_with("\n{first}  {first}      1   1/1  forced\n")
-}
-
-test "a pasted name is printed without the direction controls around it" with scenarios {
-  input = "exchange\npeople: \u{202a}Ann\u{202c}, \u{2068}Bob\u{2069}, Cy\nAnn never: Cy\n"
-  expected = """
-    3 people, 3 tasks, 3 independent groups
-    Valid draws: 1
-
-    Person   Ann   Bob    Cy
-    Ann        -  100%     -
-    Bob       0%     -  100%
-    Cy      100%    0%     -
-
-    """
-  expect_grid(input, expected)
-}
-
-const direction_controls =
-  "\u{202a}\u{202b}\u{202c}\u{202d}\u{202e}\u{2066}\u{2067}\u{2068}\u{2069}"
-
-fn with_direction_controls(text: Str, edit rng: random.Rng) -> Text {
-  controls = direction_controls.char_list()
-  var typed = ""
-  for char in text.chars {
-    while rng.below(3) == 0 { typed.push_char(controls[rng.below(controls.size)]) }
-    typed.push_char(char)
-  }
-
-  if rng.below(2) == 0 { typed.push_char(controls[rng.below(controls.size)]) }
-  typed
-}
-
-test "all that's printed is as if no direction control had been typed" (sample: ExchangeSample) {
-  // Between them, the added lines and the requests bring up each refusal that names someone.
-  ring = ring_of_33("r", "r")
-  lists = ["", "people:  p0 ", "people:  #3 ", " Zed  never: p0", "away: p0", "p0 only:  Zed "].map(
-    added => sample.as_exchange() + ["{added}"]
-  )
-    + ["", " Al  B : p0 ", "p0: Zed , Yan", "{ring}"].map(
-      added => sample.as_plain_list() + ["{added}"]
-    )
-
-  var rng = random.new(sample.seed)
-  for lines in lists {
-    pasted = lines.map(line => with_direction_controls(line, edit rng))
-    for question in [Question.all_pairs, Question.grid] {
-      expect outcome(pasted, question) == outcome(lines, question)
-    }
-
-    for request in ["p0", "p0:p0", " Zed ", "p0: Zed"] {
-      expect outcome(pasted, :pairs([with_direction_controls(request, edit rng)]))
-        == outcome(lines, :pairs([request]))
-    }
   }
 }
