@@ -1,7 +1,7 @@
 // The total and the pairs' odds that a list is answered with.
 import tasks
 import server/scenarios { CommandResult, run_command }
-import ./helpers { office, office_exchange, outcome_of_bytes }
+import ./helpers { list_with_remote_pair, office, office_exchange, outcome_of_bytes }
 import ./main { with_tool }
 import ./plain { Sample }
 import ./plain_report { plain_row }
@@ -82,6 +82,19 @@ test "it points out forced pairs, and allowed ones that can't be drawn" with sce
   })
 }
 
+test "it doesn't show an open pair as impossible or forced" {
+  expected = """
+    17 people, 17 tasks
+    Valid draws: 32,769
+
+    Person  Task   Draws         Odds   Chance
+    Ann     x     32,768  32768/32769  >99.99%
+    Ann     t0         1      1/32769   <0.01%
+
+    """
+  expect answer(list_with_remote_pair(16), :pairs(["Ann"])) == expected
+}
+
 test "with no draw, every pair is impossible" with scenarios {
   expected = """
     2 people, 1 task
@@ -94,6 +107,25 @@ test "with no draw, every pair is impossible" with scenarios {
   with_tool(() => {
     expect run_command("- A", input: "A: x\nB: x") == CommandResult { stdout: expected }
   })
+}
+
+test "the counts of many groups are printed in full" {
+  var input = ""
+  for person in 0..125 {
+    family = List.filled_by(5, k => person / 5 * 5 + k).filter(other => other != person)
+    input.add("P{person}: {family.map(other => "P{other}").join(", ")}\n")
+  }
+
+  expected = """
+    125 people, 125 tasks, 25 independent groups
+    Valid draws: 121,987,944,123,281,928,470,243,645,070,631,579,418,624
+
+    Person  Task                                                   Draws  Odds      Chance
+    P0      P1    30,496,986,030,820,482,117,560,911,267,657,894,854,656   1/4      25.00%
+    P0      P5                                                         0   0/1  impossible
+
+    """
+  expect answer(input, :pairs(["P0:P1", "P0:P5"])) == expected
 }
 
 test "all that it prints matches a plain count" (sample: Sample) {

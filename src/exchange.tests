@@ -1,5 +1,4 @@
-// What an exchange's rules allow, and how it's answered. For reading one, see
-// roster_exchange.tests.
+// What an exchange allows, and how it's answered. For reading one, see roster_exchange.tests.
 import server/scenarios { CommandResult, run_command }
 import ./answers { Refusal, answer }
 import ./helpers { office_exchange }

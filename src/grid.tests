@@ -2,7 +2,7 @@
 import random
 import server/scenarios
 import ./answers { answer }
-import ./helpers { expect_grid, office, office_exchange }
+import ./helpers { expect_grid, list_with_remote_pair, office, office_exchange }
 import ./plain { Sample }
 import ./plain_exchange { ExchangeSample }
 import ./plain_report { plain_cell }
@@ -122,17 +122,25 @@ test "the grid lines up names by how wide they look, and makes them safe to prin
   ]
 }
 
-test "the grid doesn't show an open pair as impossible or forced" {
-  // Ann takes t0 in just one draw, where p0 takes x and leaves each of the others one choice.
-  var input = "Ann: x, t0\np0: x\n"
-  for person in 0..9 {
-    choices = List.filled_by(if person == 0 { 9 } else { person + 1 }, task => "t{task}")
-    input.add("p{person}: {choices.join(", ")}\n")
-  }
+test "the grid doesn't show an open pair as impossible or forced" with scenarios {
+  expected = """
+    10 people, 10 tasks
+    Valid draws: 257
 
-  lines = answer(input, :grid).lines()
-  expect lines[1] == "Valid draws: 257"
-  expect lines[4].words().list()[..4] == ["Ann", ">99%", "<1%", "-"]
+    Person     x   t0   t1   t2   t3   t4   t5   t6   t7   t8
+    Ann     >99%  <1%    -    -    -    -    -    -    -    -
+    p0       <1%  <1%  <1%   1%   2%   3%   6%  12%  25%  50%
+    p1         -  50%  50%    -    -    -    -    -    -    -
+    p2         -  25%  25%  50%    -    -    -    -    -    -
+    p3         -  12%  12%  25%  50%    -    -    -    -    -
+    p4         -   6%   6%  12%  25%  50%    -    -    -    -
+    p5         -   3%   3%   6%  12%  25%  50%    -    -    -
+    p6         -   2%   2%   3%   6%  12%  25%  50%    -    -
+    p7         -   1%   1%   2%   3%   6%  12%  25%  50%    -
+    p8         -  <1%  <1%   1%   2%   3%   6%  12%  25%  50%
+
+    """
+  expect_grid(list_with_remote_pair(9), expected)
 }
 
 fn grid_words(input: Str) -> List<List<Text>> {

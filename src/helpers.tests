@@ -39,6 +39,18 @@ pub fn ring_of_33(person: Str, task: Str) -> Text {
   List.filled_by(33, k => "{person}{k + 1}: {task}{k + 1}, {task}{(k + 1) % 33 + 1}").join("\n")
 }
 
+// A list with 2^(others - 1) + 1 draws. Ann takes t0 in just one of them, where p0 takes x and
+// leaves each of the rest one choice.
+pub fn list_with_remote_pair(others: Size) -> Text {
+  var input = "Ann: x, t0\np0: x\n"
+  for person in 0..others {
+    choices = List.filled_by(if person == 0 { others } else { person + 1 }, task => "t{task}")
+    input.add("p{person}: {choices.join(", ")}\n")
+  }
+
+  input
+}
+
 // The answer or the refusal.
 pub fn outcome(lines: [Text], question: Question = :all_pairs) -> Text {
   outcome_of_bytes(lines.join("\n"), question)

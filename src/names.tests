@@ -20,6 +20,25 @@ test "case follows Unicode's default rules, as README.md warns" {
   expect parse("Weiß:\nWeiss:\nIşık:\nIŞIK:").people.spellings == ["Weiß", "Işık", "IŞIK"]
 }
 
+test "a name is printed as it was first spelled" {
+  input = "\u{feff}Weiß: wash  up\r\nIşık: Dry, WASH UP\r\n"
+    + "# Added later\r\nIŞIK: dry, Cook\r\nWEISS: cook, wash up\r\n"
+  expected = """
+    3 people, 3 tasks
+    Valid draws: 2
+
+    Person  Task      Draws  Odds  Chance
+    Weiß    wash  up      1   1/2  50.00%
+    Weiß    Cook          1   1/2  50.00%
+    Işık    Dry           1   1/2  50.00%
+    Işık    wash  up      1   1/2  50.00%
+    IŞIK    Dry           1   1/2  50.00%
+    IŞIK    Cook          1   1/2  50.00%
+
+    """
+  expect outcome([input]) == expected
+}
+
 test "names that look different stay apart" {
   england = "\u{1f3f4}\u{e0067}\u{e0062}\u{e0065}\u{e006e}\u{e0067}\u{e007f}"
   wales = "\u{1f3f4}\u{e0067}\u{e0062}\u{e0077}\u{e006c}\u{e0073}\u{e007f}"

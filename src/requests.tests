@@ -28,3 +28,13 @@ test "a request for someone who's away, or was never introduced, is refused" wit
     }
   })
 }
+
+test "a refusal repeats a name with its spaces, but not its direction controls" with scenarios {
+  input = "exchange\npeople: Ann, Bob, Cy\n"
+  with_tool(() => {
+    for name in ["Zed", " Zed "] {
+      expect run_command("- \"Ann:\u{202a}{name}\u{202c}\"", input: input)
+        == refused("\"{name}\" isn't introduced on any `people:` or `household:` line")
+    }
+  })
+}

@@ -63,6 +63,9 @@ test "the first line that can't be read is reported, before any other mistake" {
     expect outcome(["{above}\n{heading}: {first}\n{heading}: {second}\naway: Al"])
       == "line 4: {message}"
   }
+
+  expect outcome(["exchange", "people: Ann, Bob, ann", "Zed never: Bob", "people: Cy; Di"])
+    == "line 4: {wrong_separator}"
 }
 
 test "a stray line break or control character is refused" with scenarios {
