@@ -3,9 +3,10 @@ import big { Nat }
 import unicode
 import ./grid { Grid }
 import ./matrix { Count, Pair }
+import ./names { Names, spelling_in_request }
 import ./odds { Chance, Finding, Fraction, RoughChance }
 import ./requests { UnknownName }
-import ./roster { ListError, Names, Roster }
+import ./roster { ListError, Roster }
 import ./tally { GroupTooLarge, Tally }
 
 pub fn summary(roster: Roster, tally: Tally) -> Text {
@@ -229,10 +230,14 @@ pub fn grid_too_large(roster: Roster) -> Text {
 }
 
 pub fn unknown_name(roster: Roster, unknown: UnknownName) -> Text {
+  name = match unknown {
+    :person(typed) | :task(typed) | :away(typed) => spelling_in_request(typed)
+  }
+
   match unknown {
-    :away(name) => "\"{name}\" is away, and neither draws nor is drawn"
-    :person(name) | :task(name) if roster.form is :exchange(_) => not_introduced(name)
-    :person(name) => "\"{name}\" has no line in the list"
-    :task(name) => "\"{name}\" isn't among anyone's choices"
+    :away(_) => "\"{name}\" is away, and neither draws nor is drawn"
+    :person(_) | :task(_) if roster.form is :exchange(_) => not_introduced(name)
+    :person(_) => "\"{name}\" has no line in the list"
+    :task(_) => "\"{name}\" isn't among anyone's choices"
   }
 }

@@ -1,14 +1,14 @@
 // Finds the pairs that the organizer asks about.
 import ./groups { Choices }
 import ./matrix { Pair }
-import ./roster { Roster, without_direction_controls }
+import ./roster { Roster }
 
+// Each holds the name as it was typed.
 pub type UnknownName = person(Text) | task(Text) | away(Text)
 
 // `Ann:Bob` asks about that pair, whether it's allowed or not. `Ann` asks about all her choices.
 pub fn pairs_for(roster: Roster, request: Str) -> List<Pair> {
-  printable = without_direction_controls(request)  // A refusal repeats the name.
-  (person_name, task_name) = printable.cut(':')
+  (person_name, task_name) = request.cut(':')
   if roster.is_away(person_name) { fail UnknownName.away(person_name) }
   if task_name is some(drawn) and roster.is_away(drawn) { fail UnknownName.away(drawn) }
 

@@ -92,7 +92,7 @@ fn roster_of_exchange(lines: [ExchangeLine]) -> Roster {
   participants = described.participants()
   if participants.is_empty() { fail ListError.nobody_takes_part }
 
-  var people = Names {}
+  var people = Names()
   for person in participants { _ = people.find_or_add(introduced.spellings[person]) }
   Roster { people, tasks: people, choices: described.choices(), form: :exchange(introduced) }
 }
@@ -104,7 +104,7 @@ fn introduce(lines: [ExchangeLine]) -> Names {
     }
   }
 
-  var introduced = Names {}
+  var introduced = Names()
   for line in lines {
     if line.heading is not :people | :household { continue }
 

@@ -2,7 +2,7 @@
 part of roster
 
 fn parse_plain(lines: [[u8]]) -> Roster {
-  var people = Names {}, tasks = Names {}, allowed = List<Set<Size>>()
+  var people = Names(), tasks = Names(), allowed = List<Set<Size>>()
   for index, line in lines {
     entry = parse_plain_line(line) catch problem { fail ListError.bad_line(index + 1, problem) }
     (name, choices) = entry else continue
