@@ -115,7 +115,7 @@ fn introduce(lines: [ExchangeLine]) -> Names {
           == (before.has(key) or line.names[..at].any(earlier => key_of(earlier) == key))
       }
 
-      if looks_like_comment(name) {
+      if syntax.would_comment_out_its_line(name) {
         fail ListError.name_like_comment(line.number, spelling_of(name))
       }
 
@@ -129,9 +129,6 @@ fn introduce(lines: [ExchangeLine]) -> Names {
 
   introduced
 }
-
-// A line such as `#3 never: Ann` is a comment, and would silently bar nothing.
-fn looks_like_comment(name: Str) -> Bool { key_of(name).starts_with("#") }
 
 fn rules_of(lines: [ExchangeLine], introduced: Names) -> List<Rule> {
   claim succeeds == every line in lines {
