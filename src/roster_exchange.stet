@@ -4,6 +4,8 @@ part of roster
 // Those who are away count too.
 pub const max_introduced = 1_000
 
+const opening_word = "exchange"
+
 // What comes before a line's colon.
 type Heading = people | household | apart | away | never_draws(Str) | only_draws(Str)
 
@@ -22,7 +24,7 @@ fn find_exchange_line(lines: [[u8]]) -> Size? {
   for index, line in lines {
     text = line_text(line) catch problem { fail ListError.bad_line(index + 1, problem) }
     if text is some(first) {
-      return if key_of(first) == "exchange" { index } else { none }
+      return if key_of(first) == opening_word { index } else { none }
     }
   }
 
@@ -51,27 +53,47 @@ fn parse_exchange_line(bytes: [u8]) -> (Heading, List<Str>)? {
   (heading, names)
 }
 
-// Only the last word says what kind of line it is, so a name may hold any of the six.
 fn parse_heading(text: Str) -> Heading {
-  (trimmed, _) = unicode.split_suffix_where(text, char => is_blank(char))
-  (person, word) = unicode.split_suffix_where(trimmed, char => not char.is_space())
-  match key_of(word) {
-    "never" => :never_draws(parse_name(person))
-    "only" => :only_draws(parse_name(person))
-    "people" if person.is_empty() => :people
-    "household" if person.is_empty() => :household
-    "apart" if person.is_empty() => :apart
-    "away" if person.is_empty() => :away
-    else => fail LineProblem.unknown_form
+  (person, word) = split_last_word(text)
+  match heading_for(person, word) {
+    some(:never_draws(name)) => :never_draws(parse_name(name))
+    some(:only_draws(name)) => :only_draws(parse_name(name))
+    some(heading) => heading
+    none => fail LineProblem.unknown_form
   }
 }
 
 // Whether the text before a plain list's colon shows that an exchange was meant.
 fn is_exchange_heading(text: Str) -> Bool {
-  key = key_of(text)
-  key is "exchange" | "people" | "household" | "apart" | "away"
-    or key.ends_with(" never")
-    or key.ends_with(" only")
+  (person, word) = split_last_word(text)
+  match heading_for(person, word) {
+    // Someone may be called just `Never` or `Only`.
+    some(:never_draws(name) | :only_draws(name)) => not name.is_empty()
+    some(_) => true
+    none => person.is_empty() and word == opening_word
+  }
+}
+
+// Returns what comes before the last word, and that word's key.
+fn split_last_word(text: Str) -> (Str, Text) {
+  (trimmed, _) = unicode.split_suffix_where(text, char => is_blank(char))
+  (before, word) = unicode.split_suffix_where(trimmed, char => not char.is_space())
+  (before, key_of(word))
+}
+
+// Only the last word says what kind of line it is, so a name may hold any of the six.
+fn heading_for(person: Str, word: Str) -> Heading? {
+  from person
+
+  match word {
+    "never" => :never_draws(person)
+    "only" => :only_draws(person)
+    "people" if person.is_empty() => :people
+    "household" if person.is_empty() => :household
+    "apart" if person.is_empty() => :apart
+    "away" if person.is_empty() => :away
+    else => none
+  }
 }
 
 // Everyone is introduced before any rule is read, so that the lines may come in any order.
