@@ -1,7 +1,7 @@
 // Arranges the chances with a row for each person and a column for each task.
 import ./groups { Choices }
 import ./matrix { Pair }
-import ./odds { RoughChance }
+import ./odds { Chance, percent }
 import ./requests
 import ./roster { Roster }
 import ./tally { Tally }
@@ -9,7 +9,7 @@ import ./tally { Tally }
 pub const max_rows = 100
 
 // `rows[person][column]` is about `tasks[column]`, and is none if that pair isn't allowed.
-pub data Grid { tasks: List<Size>, rows: List<List<RoughChance?>> }
+pub data Grid { tasks: List<Size>, rows: List<List<Chance<percent>?>> }
 
 // Whether each person has one row and each task one column, and every cell is right for its pair.
 pub spec fn Grid.is_exact(self, choices: Choices) -> Bool {
@@ -22,10 +22,10 @@ pub spec fn Grid.is_exact(self, choices: Choices) -> Bool {
     }
 }
 
-spec fn is_cell_of(cell: RoughChance?, choices: Choices, person: Int, task: Int) -> Bool {
+spec fn is_cell_of(cell: Chance<percent>?, choices: Choices, person: Int, task: Int) -> Bool {
   is_allowed = choices.tasks_of.get(person) is some(listed) and listed.has(task)
   chance = cell else return not is_allowed
-  is_allowed and odds.is_rough_chance_of(chance, choices.draws_with(person, task), choices.draws())
+  is_allowed and odds.is_chance_of(chance, choices.draws_with(person, task), choices.draws())
 }
 
 // `allowed` has all the allowed pairs, in the order that the tally counted them.
@@ -37,7 +37,7 @@ pub fn Grid.of(roster: Roster, allowed: [Pair], tally: Tally) -> Grid {
 
   claim if is_counted { result.is_exact(roster.choices) }
 
-  blank_row: List<RoughChance?> = List.filled(roster.choices.task_count, none)
+  blank_row: List<Chance<percent>?> = List.filled(roster.choices.task_count, none)
   var chances = List.filled(roster.choices.tasks_of.size, blank_row)
   for index, pair in allowed {
     invariant every by_task in chances { by_task.size == roster.choices.task_count }

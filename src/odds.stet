@@ -2,14 +2,50 @@
 import big { Integer, Nat }
 import ./matrix { Count }
 
-// A probability in hundredths of a percent, which is neither 0% nor 100%.
-pub type BasisPoints = Int where 0 < it < 10_000
+// The two scales that a chance is rounded to. Each is how many of its units make 100%.
+pub const basis_points = 10_000
+pub const percent = 100
+
+// A probability in a scale's units, which is neither 0% nor 100%.
+pub type Share<scale> = Int where 0 < it < scale
 
 // `remote` and `nearly_certain` are for open pairs that would round to 0% or 100%.
-pub type Chance = impossible | remote | about(BasisPoints) | nearly_certain | forced
+pub type Chance<scale> = impossible | remote | about(Share<scale>) | nearly_certain | forced
+
+// Whether the share is within half a unit of the truth, with a tie going up.
+spec fn rounds_to<scale>(share: Int, count: Int, total: Int) -> Bool {
+  -total <= 2 * (scale * count - share * total) < total
+}
+
+pub spec fn is_chance_of<scale>(chance: Chance<scale>, count: Int, total: Int) -> Bool {
+  is_open = 0 < count < total
+  match chance {
+    :impossible => count == 0
+    :remote => is_open and rounds_to<scale>(0, count, total)
+    :about(share) => is_open and rounds_to<scale>(share, count, total)
+    :nearly_certain => is_open and rounds_to<scale>(scale, count, total)
+    :forced => 0 < count and count == total
+  }
+}
+
+// Returns the chance of a pair that's in `count` of the `total` draws.
+pub fn chance<scale>(count: Count, total: Count) -> Chance<scale> {
+  require scale == percent or scale == basis_points, count <= total
+  claim is_chance_of(result, count, total)
+
+  if count == 0 { return :impossible }
+  if count == total { return :forced }
+
+  // This is a long division, since twice the scale times the count may not fit in an i128.
+  half_percents = 200 * count / total
+  remainder = 200 * count - half_percents * total
+  half_units = scale / 100 * half_percents + scale / 100 * remainder / total
+  share = (Int(half_units) + 1) / 2
+  if share == 0 { :remote } else if share < scale { :about(share) } else { :nearly_certain }
+}
 
 // All that's printed about a pair. With no draw to pick, there are no odds.
-pub data Finding { draws: Nat, odds: Fraction?, chance: Chance }
+pub data Finding { draws: Nat, odds: Fraction?, chance: Chance<basis_points> }
 
 // Whether this is what to say of a pair that's in `count` of the `total` draws.
 pub spec fn Finding.is_exact(self, count: Int, total: Int) -> Bool {
@@ -17,18 +53,6 @@ pub spec fn Finding.is_exact(self, count: Int, total: Int) -> Bool {
     some(odds) =>
       total > 0 and odds.denominator > 0 and odds.numerator * total == count * odds.denominator
     none => total == 0
-  }
-}
-
-// A figure is within half a basis point of the truth, and so are 0% and 100% for the two ends.
-pub spec fn is_chance_of(chance: Chance, count: Int, total: Int) -> Bool {
-  is_open = 0 < count < total
-  match chance {
-    :impossible => count == 0
-    :remote => is_open and 20_000 * count < total
-    :about(points) => is_open and -total <= 2 * (10_000 * count - points * total) < total
-    :nearly_certain => is_open and 20_000 * count >= 19_999 * total
-    :forced => 0 < count and count == total
   }
 }
 
@@ -48,7 +72,7 @@ pub fn Finding.of(count: Count, total: Count, elsewhere: Nat) -> Finding {
   Finding {
     draws: elsewhere.mul(to_nat(count)),
     odds: fraction(count, total),
-    chance: chance(count, total),
+    chance: chance<basis_points>(count, total),
   }
 }
 
@@ -58,97 +82,38 @@ pub fn to_nat(count: Count) -> Nat {
   Integer.from_i128(count).magnitude
 }
 
-// Returns the chance of a pair that's in `count` of the `total` draws.
-pub fn chance(count: Count, total: Count) -> Chance {
-  require count <= total
-  claim (result is :impossible) == (count == 0)
-  claim (result is :forced) == (0 < count and count == total)
-
-  // A figure is within half a basis point of the truth, and so are 0% and 100% for the two ends.
-  claim if result is :about(points) { -total <= 2 * (10_000 * count - points * total) < total }
-
-  claim if result is :remote { 20_000 * count < total }
-  claim if result is :nearly_certain { 20_000 * count >= 19_999 * total }
-
-  if count == 0 { return :impossible }
-  if count == total { return :forced }
-
-  // This is a long division of 20,000 times the count, which may not fit in an i128.
-  half_percents = 200 * count / total
-  half_points = 100 * half_percents + 100 * (200 * count - half_percents * total) / total
-  points = (Int(half_points) + 1) / 2
-  match points {
-    0 => :remote
-    1..=9_999 => :about(points)
-    else => :nearly_certain
-  }
-}
-
-// A whole percentage, which is neither 0% nor 100%.
-pub type Percent = Int where 0 < it < 100
-
-// A chance to the nearest 1%. As in a Chance, an open pair is never rounded to either end.
-pub type RoughChance = impossible | remote | about(Percent) | nearly_certain | forced
-
-// Whether the figure is within half a percent of the truth, with a tie going up.
-spec fn rounds_to(percent: Int, count: Int, total: Int) -> Bool {
-  -total <= 2 * (100 * count - percent * total) < total
-}
-
-pub spec fn is_rough_chance_of(chance: RoughChance, count: Int, total: Int) -> Bool {
-  is_open = 0 < count < total
-  match chance {
-    :impossible => count == 0
-    :remote => is_open and 200 * count < total
-    :about(percent) => is_open and rounds_to(percent, count, total)
-    :nearly_certain => is_open and 200 * count >= 199 * total
-    :forced => 0 < count and count == total
-  }
-}
-
 // This starts from the exact odds, since rounding `chance` again would take 12.496% up to 13%.
-pub fn Finding.rough_chance(self) -> RoughChance {
+pub fn Finding.rough_chance(self) -> Chance<percent> {
   claim @odds_round_to(result)
 
   odds = @odds else return :impossible
-  if odds.numerator == 0 { return :impossible }
-  if odds.numerator == odds.denominator { return :forced }
-
-  half_percents = Int(200 * odds.numerator / odds.denominator)
-  percent = (half_percents + 1) / 2
-  match percent {
-    0 => :remote
-    1..=99 => :about(percent)
-    else => :nearly_certain
-  }
+  chance<percent>(odds.numerator, odds.denominator)
 }
 
-spec fn Finding.odds_round_to(self, chance: RoughChance) -> Bool {
+spec fn Finding.odds_round_to(self, chance: Chance<percent>) -> Bool {
   odds = @odds else return chance is :impossible
-  if odds.numerator <= odds.denominator {
-    is_rough_chance_of(chance, odds.numerator, odds.denominator)
-  }
+  if odds.numerator <= odds.denominator { is_chance_of(chance, odds.numerator, odds.denominator) }
 }
 
 // The odds are a reduced fraction of one group's counts, and the whole list's may be of any size.
 pub proof fn odds_round_as_the_counts_do(
   finding: Finding,
-  chance: RoughChance,
+  chance: Chance<percent>,
   count: Int,
   total: Int,
 ) {
   require finding.odds_round_to(chance)
-  claim if finding.is_exact(count, total) { is_rough_chance_of(chance, count, total) }
+  claim if finding.is_exact(count, total) { is_chance_of(chance, count, total) }
 
-  if finding.is_exact(count, total) and finding.odds is some(odds) and chance is :about(percent) {
-    equal_odds_round_alike(percent, odds, count, total)
+  if finding.is_exact(count, total) and finding.odds is some(odds) and chance is :about(share) {
+    equal_odds_round_alike(share, odds, count, total)
   }
 }
 
-proof fn equal_odds_round_alike(percent: Int, odds: Fraction, count: Int, total: Int) {
+proof fn equal_odds_round_alike(share: Int, odds: Fraction, count: Int, total: Int) {
   require total > 0, odds.numerator * total == count * odds.denominator
-  require rounds_to(percent, odds.numerator, odds.denominator)
-  claim rounds_to(percent, count, total)
+  require rounds_to<percent>(share, odds.numerator, odds.denominator)
+  claim rounds_to<percent>(share, count, total)
 }
 
 pub data Fraction { numerator: Count, denominator: Count }

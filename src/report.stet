@@ -4,7 +4,7 @@ import unicode
 import ./grid { Grid }
 import ./matrix { Count, Pair }
 import ./names { Names, spelling_in_request }
-import ./odds { Chance, Finding, Fraction, RoughChance }
+import ./odds { Chance, Finding, Fraction, basis_points, percent }
 import ./requests { UnknownName }
 import ./roster { ListError, Roster }
 import ./tally { GroupTooLarge, Tally }
@@ -134,7 +134,7 @@ fn add_with_commas(edit text: Text, count: Count) {
   text.add((word_base + low).with_commas()[1..])  // The added 1 keeps the leading zeros.
 }
 
-fn describe_chance(chance: Chance) -> Text {
+fn describe_chance(chance: Chance<basis_points>) -> Text {
   claim (result == "impossible") == (chance is :impossible)
   claim (result == "forced") == (chance is :forced)
 
@@ -162,7 +162,7 @@ pub fn grid_table(roster: Roster, chances: Grid) -> Text {
   )
 }
 
-fn describe_cell(cell: RoughChance?) -> Text {
+fn describe_cell(cell: Chance<percent>?) -> Text {
   // Rounding never passes an open pair off as a barred, impossible or forced one.
   claim (result == "-") == (cell is none)
   claim (result == "0%") == (cell is some(:impossible))
@@ -172,7 +172,7 @@ fn describe_cell(cell: RoughChance?) -> Text {
   match chance {
     :impossible => "0%"
     :remote => "<1%"
-    :about(percent) => "{percent}%"
+    :about(share) => "{share}%"
     :nearly_certain => ">99%"
     :forced => "100%"
   }

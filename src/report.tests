@@ -46,7 +46,7 @@ fn plain_pair_table(roster: Roster, pairs: [Pair], tally: Tally) -> Text {
       with_commas(count),
       if terms is [above, below] { "{above}/{below}" } else { "-" },
       describe_chance(
-        if terms is [above, below] { odds.chance(above, below) } else { :impossible }
+        if terms is [above, below] { odds.chance<basis_points>(above, below) } else { :impossible }
       ),
     ])
   }
