@@ -1,6 +1,7 @@
 // Takes a list and a question through reading, counting and writing out.
 import ./grid { Grid }
 import ./matrix { Pair }
+import ./refusals
 import ./report
 import ./requests
 import ./roster { Roster }
@@ -34,10 +35,10 @@ pub fn answer(input: [u8], question: Question) -> Text {
       and if ryser.sums_were_right() { cells.is_exact(shown.choices) }
   }
 
-  listed = roster.parse(input) catch e { fail Refusal { message: report.list_error(e) } }
+  listed = roster.parse(input) catch e { fail Refusal { message: refusals.list_error(e) } }
   has_grid = question is :grid and listed.choices.task_count > 0
   if has_grid and listed.choices.tasks_of.size > grid.max_rows {
-    fail Refusal { message: report.grid_too_large(listed) }
+    fail Refusal { message: refusals.grid_too_large(listed) }
   }
 
   pairs = match question {
@@ -47,7 +48,7 @@ pub fn answer(input: [u8], question: Question) -> Text {
 
   // allow(slow-guard): it is one more pass over the pairs that were asked about.
   counted = tally.count(listed.choices, pairs) catch group {
-    fail Refusal { message: report.group_too_large(listed, group) }
+    fail Refusal { message: refusals.group_too_large(listed, group) }
   }
 
   summary = report.summary(listed, counted)
@@ -60,6 +61,6 @@ pub fn answer(input: [u8], question: Question) -> Text {
 
 fn requested_pairs(listed: Roster, asked: [Text]) -> List<Pair> {
   asked.flat_map(request => requests.pairs_for(listed, request)) catch unknown {
-    fail Refusal { message: report.unknown_name(listed, unknown) }
+    fail Refusal { message: refusals.unknown_name(listed, unknown) }
   }
 }

@@ -1,4 +1,5 @@
 import ./plain { Sample }
+import ./requests
 
 test "a long number is grouped as a short one is" (number: Size) {
   expect with_commas(Nat.from_u64(u64(number))) == number.with_commas()
