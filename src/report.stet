@@ -1,6 +1,6 @@
 // The words that the organizer reads.
-import big { Nat }
 import unicode
+import ./digits { add_digits, add_with_commas, with_commas }
 import ./grid { Grid }
 import ./matrix { Count, Pair }
 import ./names { Names }
@@ -74,7 +74,7 @@ inline fn Figures.add(edit self, write_cell: fn(edit Text)) {
 }
 
 fn Figures.add_row(edit self, finding: Finding) {
-  @add((edit text) => add_draws(edit text, finding.draws))
+  @add((edit text) => add_with_commas(edit text, finding.draws))
   @add((edit text) => add_odds(edit text, finding.odds))
   @add((edit text) => text.add(describe_chance(finding.chance)))
 }
@@ -89,48 +89,11 @@ fn Figures.write_row(self, row: Size, edit output: Text) {
   }
 }
 
-// Most counts are short enough to be written without long arithmetic.
-fn add_draws(edit text: Text, draws: Nat) {
-  if draws.to_integer().to_i128() is some(number) and Count.of(number) is some(count) {
-    add_with_commas(edit text, count)
-  } else {
-    text.add(with_commas(draws))
-  }
-}
-
 fn add_odds(edit text: Text, odds: Fraction?) {
   fraction = odds else return text.add("-")
   add_digits(edit text, fraction.numerator)
   text.push('/')
   add_digits(edit text, fraction.denominator)
-}
-
-// Any count is two Ints in this base.
-const word_base = 1_000_000_000_000_000_000
-
-fn split_digits(count: Count) -> (Int, Int) {
-  if count < word_base { return (0, Int(count)) }
-
-  high = count / word_base
-  (Int(high), Int(count - high * word_base))
-}
-
-fn add_digits(edit text: Text, count: Count) {
-  (high, low) = split_digits(count)
-  if high > 0 {
-    text.add_int(high)
-    for _ in max(low, 1).ilog10()..17 { text.push('0') }
-  }
-
-  text.add_int(low)
-}
-
-fn add_with_commas(edit text: Text, count: Count) {
-  (high, low) = split_digits(count)
-  if high == 0 { return text.add(low.with_commas()) }
-
-  text.add(high.with_commas())
-  text.add((word_base + low).with_commas()[1..])  // The added 1 keeps the leading zeros.
 }
 
 fn describe_chance(chance: Chance<basis_points>) -> Text {
@@ -175,15 +138,4 @@ fn describe_cell(cell: Chance<percent>?) -> Text {
     :nearly_certain => ">99%"
     :forced => "100%"
   }
-}
-
-fn with_commas(number: Nat) -> Text {
-  digits = number.decimal()
-  var text = ""
-  for at in 0..digits.size {
-    if at > 0 and (digits.size - at) % 3 == 0 { text.push(',') }
-    text.add(digits[at..at + 1])
-  }
-
-  text
 }
