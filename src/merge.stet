@@ -162,7 +162,7 @@ fn Plan.totals<width>(self, under: [Prime], sizes: [Int]) -> List<Sums> {
 }
 
 // Returns the sums under each prime, with the pairs of the first `asked` rows.
-pub fn Plan.add_up(self, asked: Size, under: [Prime]) -> List<Sums> {
+pub fn Plan.evaluate(self, asked: Size, under: [Prime]) -> List<Sums> {
   // The largest sizes take longest, so they go first. Starting threads takes as long as a small
   // sum.
   all_sizes = List.filled_by(@rows.size / 2 + 1, k => @rows.size / 2 - k)

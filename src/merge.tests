@@ -10,22 +10,27 @@ fn plan_for(rows: List<List<Bool>>) -> Plan {
 test "merging gives the plain counts" (sample: Sample, wanted: u8) {
   asked = wanted % (sample.size + 1)
   under = primes.all[..sample.seed % 4]
-  plain.expect_remainders(sample.rows(), asked, under, plan_for(sample.rows()).add_up(asked, under))
+  plain.expect_remainders(
+    sample.rows(),
+    asked,
+    under,
+    plan_for(sample.rows()).evaluate(asked, under),
+  )
 }
 
 test "it does so under the spare prime, by itself or after the others" (sample: Sample) {
   rows = sample.rows()
   (asked, under) = (sample.size, [primes.spare])
-  plain.expect_remainders(rows, asked, under, plan_for(rows).add_up(asked, under))
+  plain.expect_remainders(rows, asked, under, plan_for(rows).evaluate(asked, under))
 
   with_others = primes.all[..sample.seed % 4] + under
-  plain.expect_remainders(rows, 0, with_others, plan_for(rows).add_up(0, with_others))
+  plain.expect_remainders(rows, 0, with_others, plan_for(rows).evaluate(0, with_others))
 }
 
 fn expect_same_as_walk(found: Plan) {
-  walked = walk.add_up(found.rows, found.rows.size, primes.all)
-  totals = found.add_up(0, primes.all)
-  for k, merged in found.add_up(found.rows.size, primes.all) {
+  walked = walk.evaluate(found.rows, found.rows.size, primes.all)
+  totals = found.evaluate(0, primes.all)
+  for k, merged in found.evaluate(found.rows.size, primes.all) {
     prime = primes.all[k]
     expect (totals[k].total - walked[k].total) % prime == 0
     expect (merged.total - walked[k].total) % prime == 0
@@ -61,7 +66,7 @@ test "they agree where a step merges thousands of states into one" {
 }
 
 test "the largest group's 32! draws take the largest factors" {
-  for k, found in plan_for(rows_where(32, (_, _) => true)).add_up(32, primes.all) {
+  for k, found in plan_for(rows_where(32, (_, _) => true)).evaluate(32, primes.all) {
     expect (found.total - matrix.max_count) % primes.all[k] == 0
     expect found.pairs.all(
       row => row.all(sum => (sum - matrix.max_count / 32) % primes.all[k] == 0)

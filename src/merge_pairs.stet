@@ -42,9 +42,13 @@ fn Plan.pair_sums<n>(self, asked: Size, under: [Prime], sizes: [Int]) -> List<Su
     latest: @two_layers<lanes.width>(sizes),
   }
 
-  // A row has a lane for each prime, and rows that close near each other share a sweep.
-  groups = closings.chunks(lanes.width / n).list()
-  for size in sizes { @add_pair_terms(size, under, groups, edit space, edit found) }
+  // A *bundle* is some rows that close near each other and share a sweep, in which each has a lane
+  // for each prime.
+  bundles = closings.chunks(lanes.width / n).list()
+  for size in sizes {
+    @add_pair_terms(size, under, bundles, edit space, edit found)
+  }
+
   found
 }
 
@@ -52,7 +56,7 @@ fn Plan.add_pair_terms<n>(
   self,
   size: Int,
   under: [Prime],
-  groups: [[Closing]],
+  bundles: [[Closing]],
   edit space: Workspace<n>,
   edit found: [Sums],
 ) {
@@ -65,26 +69,26 @@ fn Plan.add_pair_terms<n>(
 
   space.plain[last] = [1.0; n]
   var layer = @steps.size
-  for group in reverse groups {
-    @sweep_plainly<n, backward>(plain, layer, group[group.size - 1].step + 1, edit space)
-    layer = group[group.size - 1].step + 1
+  for bundle in reverse bundles {
+    @sweep_plainly<n, backward>(plain, layer, bundle[bundle.size - 1].step + 1, edit space)
+    layer = bundle[bundle.size - 1].step + 1
     @sweep_without<n, backward>(
-      group,
-      sweep_without_rows(size, under, group),
+      bundle,
+      sweep_without_rows(size, under, bundle),
       layer,
       edit space,
       edit found,
     )
   }
 
-  @sweep_plainly<n, backward>(plain, layer, groups[0][0].step + 1, edit space)
-  layer = groups[0][0].step
-  for group in groups {
-    @sweep_plainly<n, forward>(plain, layer, group[0].step, edit space)
-    layer = group[0].step
+  @sweep_plainly<n, backward>(plain, layer, bundles[0][0].step + 1, edit space)
+  layer = bundles[0][0].step
+  for bundle in bundles {
+    @sweep_plainly<n, forward>(plain, layer, bundle[0].step, edit space)
+    layer = bundle[0].step
     @sweep_without<n, forward>(
-      group,
-      sweep_without_rows(size, under, group),
+      bundle,
+      sweep_without_rows(size, under, bundle),
       layer,
       edit space,
       edit found,
@@ -92,9 +96,9 @@ fn Plan.add_pair_terms<n>(
   }
 }
 
-fn sweep_without_rows(size: Int, under: [Prime], group: [Closing]) -> Sweep<lanes.width> {
+fn sweep_without_rows(size: Int, under: [Prime], bundle: [Closing]) -> Sweep<lanes.width> {
   var sweep = sweep_for<lanes.width>(size, under)
-  for lane, edit row in sweep.omitted_rows { row = group.get(lane / under.size)?.row }
+  for lane, edit row in sweep.omitted_rows { row = bundle.get(lane / under.size)?.row }
   sweep
 }
 
@@ -129,11 +133,11 @@ fn Plan.sweep_plainly<n, direction>(
   }
 }
 
-// Sweeps from where the group's rows close to one end, and adds the sums for the columns on the
+// Sweeps from where the bundle's rows close to one end, and adds the sums for the columns on the
 // way.
 simd fn Plan.sweep_without<n, direction>(
   self,
-  group: [Closing],
+  bundle: [Closing],
   sweep: Sweep<lanes.width>,
   first_layer: Int,
   edit space: Workspace<n>,
@@ -161,7 +165,7 @@ simd fn Plan.sweep_without<n, direction>(
       )
     })
 
-    for place, closing in group {
+    for place, closing in bundle {
       if (number >= closing.step) != is_forward { continue }
 
       for c, added in @steps[number].choices {
@@ -176,9 +180,9 @@ simd fn Plan.sweep_without<n, direction>(
 
   // The terms that have a column were added twice, so taking all of them away once gives the signs.
   if not is_forward { return }
-  for lane in 0..group.size * n {
+  for lane in 0..bundle.size * n {
     all_terms = lanes.to_int(latest.values[@steps.size % 2][0][lane])
-    for edit sum in found[lane % n].pairs[group[lane / n].row] { sum -= all_terms }
+    for edit sum in found[lane % n].pairs[bundle[lane / n].row] { sum -= all_terms }
   }
 }
 

@@ -22,7 +22,7 @@ pub fn count(matrix: Matrix, wanted: [Pair]) -> Counts {
 
   // Whatever the remainders come to, the total is summed under enough primes for the bound. With no
   // pairs to add up to it, the spare prime has to confirm it too.
-  claim any ryser.Counter.add_up(_, _, summed_under) returned found {
+  claim any ryser.Counter.evaluate(_, _, summed_under) returned found {
     if wanted.is_empty() {
       is_confirmed_total(result.total, matrix, summed_under, found)
     } else {
@@ -84,7 +84,7 @@ fn count_people(matrix: Matrix, counter: ryser.Counter, people: Size) -> Table {
   }
 
   asked = counter.order[..people]
-  (total, sums) = add_up(matrix, counter, people)
+  (total, sums) = evaluate_for_pairs(matrix, counter, people)
   rows = List.filled_by(people, row => {
     List.filled_by(matrix.size(), task => rebuild_pair(matrix, asked, row, task, sums))
   })
@@ -98,11 +98,12 @@ fn count_people(matrix: Matrix, counter: ryser.Counter, people: Size) -> Table {
 // bit would do so differently under each prime, and pass about once in 2^42 times.
 fn count_total(matrix: Matrix) -> Count {
   claim if ryser.sums_were_right() { result == matrix.draws() }
-  claim any ryser.Counter.add_up(_, _, summed_under) returned found {
+  claim any ryser.Counter.evaluate(_, _, summed_under) returned found {
     is_confirmed_total(result, matrix, summed_under, found)
   }
 
-  var sums = ryser.Counter(matrix, []).add_up(0, primes.enough_for(matrix.bound()) + [primes.spare])
+  var sums =
+    ryser.Counter(matrix, []).evaluate(0, primes.enough_for(matrix.bound()) + [primes.spare])
   spare = sums.pop() else panic("there's a sum for each prime")
   total = rebuild_total(matrix, [], sums)
   if not primes.spare_confirms(spare.total, total) { panic("the spare prime confirms the total") }
@@ -132,14 +133,14 @@ spec fn settle_counts(sums: [Sums], matrix: Matrix, asked: [Size]) -> Bool {
 
 // Returns the total, and the sums under enough primes for any pair's count. Whatever the sums come
 // to, the total's primes exceed the bound.
-fn add_up(matrix: Matrix, counter: ryser.Counter, people: Size) -> (Count, List<Sums>) {
+fn evaluate_for_pairs(matrix: Matrix, counter: ryser.Counter, people: Size) -> (Count, List<Sums>) {
   require people <= counter.order.size
   proved require counter.matrix == matrix
   claim if ryser.sums_were_right() {
     result.0 == matrix.draws() and settle_counts(result.1, matrix, counter.order[..people])
   }
 
-  claim any ryser.Counter.add_up(_, _, summed_under) returned _ {
+  claim any ryser.Counter.evaluate(_, _, summed_under) returned _ {
     primes.product(summed_under) > matrix.bound()
   }
 
@@ -149,11 +150,11 @@ fn add_up(matrix: Matrix, counter: ryser.Counter, people: Size) -> (Count, List<
   // that may spare merging a whole pass, it's worth finding the total first.
   may_spare_a_pass = under.size == 3 and primes.enough_for(matrix.bound() / 128).size < 3
   if counter.method is :merged(_) and may_spare_a_pass {
-    total = rebuild_total(matrix, [], counter.add_up(0, under))
-    return (total, counter.add_up(people, primes.enough_for(total)))
+    total = rebuild_total(matrix, [], counter.evaluate(0, under))
+    return (total, counter.evaluate(people, primes.enough_for(total)))
   }
 
-  sums = counter.add_up(people, under)
+  sums = counter.evaluate(people, under)
   (rebuild_total(matrix, counter.order[..people], sums), sums)
 }
 
@@ -199,7 +200,7 @@ fn tasks_add_up(table: Table) -> Bool {
 // Counts again under the spare prime, with these tasks choosing the people. `pairs[k][person]` is
 // then the count of the person with the kth task.
 fn recount(matrix: Matrix, tasks: [Size]) -> Sums {
-  var found = ryser.Counter(matrix.transposed(), tasks).add_up(tasks.size, [primes.spare])[0]
+  var found = ryser.Counter(matrix.transposed(), tasks).evaluate(tasks.size, [primes.spare])[0]
   for k, task in tasks {
     for person, edit sum in found.pairs[k] {
       sum = if person < matrix.size() and matrix.rows[person][task] {

@@ -80,7 +80,7 @@ test "pairs take as many primes as the total needs, if that's found first" {
     rows_where(26, (person, task) => person != task),
     rows_where(26, (person, task) => person / 5 != task / 5),
   )
-  (total, sums) = add_up(Matrix { rows }, ryser.Counter(Matrix { rows }, [0]), 1)
+  (total, sums) = evaluate_for_pairs(Matrix { rows }, ryser.Counter(Matrix { rows }, [0]), 1)
   expect primes.enough_for(Matrix { rows }.bound()).size == 3
   expect sums.size == if rows[0][1] { 3 } else { 2 }
   expect table_for(Matrix { rows }, [0]).rows[0].sum() == total
@@ -150,12 +150,12 @@ test "up to two dozen people get the plain counts, if their tasks are of a few k
   // Such lists nearly always merge, so this one is walked too, with the pair's row first.
   var rows = square.bit_rows()
   rows.swap(0, wanted[0].person)
-  for k, walked in walk.add_up(rows, 1, primes.all) {
+  for k, walked in walk.evaluate(rows, 1, primes.all) {
     expect (walked.total - total) % primes.all[k] == 0
     if by_kind[person][kinds[task]] {
       expect (walked.pairs[0][wanted[0].task] - others) % primes.all[k] == 0
     }
   }
 
-  expect (walk.add_up(rows, 0, [primes.spare])[0].total - total) % primes.spare == 0
+  expect (walk.evaluate(rows, 0, [primes.spare])[0].total - total) % primes.spare == 0
 }

@@ -40,18 +40,18 @@ pub fn Counter.new(matrix: Matrix, first: [Size]) -> Counter {
 }
 
 // Returns the sums under each prime, with the pairs of the first `people` in the order.
-pub fn Counter.add_up(self, people: Size, under: [Prime]) -> List<Sums> {
+pub fn Counter.evaluate(self, people: Size, under: [Prime]) -> List<Sums> {
   match @method {
-    :small(rows) => List.filled(under.size, small_walk.add_up(rows, people))
-    :merged(plan) => plan.add_up(people, under)
-    :walked(rows) => walk.add_up(rows, people, under)
+    :small(rows) => List.filled(under.size, small_walk.evaluate(rows, people))
+    :merged(plan) => plan.evaluate(people, under)
+    :walked(rows) => walk.evaluate(rows, people, under)
   }
 }
 
-// Whether each call of `add_up` so far has given the true counts' remainders. That's only tested,
+// Whether each call of `evaluate` so far has given the true counts' remainders. That's only tested,
 // so it's the condition of every claim that a count is exact.
 pub spec fn sums_were_right() -> Bool {
-  every Counter.add_up(counter, people, under) returned found {
+  every Counter.evaluate(counter, people, under) returned found {
     people <= counter.order.size
       and are_right(found, counter.matrix, counter.order[..people], under)
   }

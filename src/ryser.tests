@@ -7,7 +7,7 @@ data Outcome { matrix: Matrix, asked: List<Size>, found: List<List<Sums>> }
 
 // The claims that rest on `sums_were_right` would say nothing if it never held, so this tries its
 // very words on each method.
-fn add_up_each_way(sample: SmallSample, left_out: u8) -> Outcome {
+fn evaluate_each_way(sample: SmallSample, left_out: u8) -> Outcome {
   tested claim every found in result.found {
     are_right(found, result.matrix, result.asked, primes.all)
   }
@@ -19,12 +19,12 @@ fn add_up_each_way(sample: SmallSample, left_out: u8) -> Outcome {
   :small(rows) = counter.method else panic("the list is small")
   plan = merge.plan(rows, 1 << 24) else panic("the list merges")
   found = [Method.small(rows), :merged(plan), :walked(rows)].map(method => {
-    Counter { ..counter, method }.add_up(asked.size, primes.all)
+    Counter { ..counter, method }.evaluate(asked.size, primes.all)
   })
 
   Outcome { matrix: square, asked, found }
 }
 
 test "each method's sums are right, as the claims suppose" (sample: SmallSample, left_out: u8) {
-  _ = add_up_each_way(sample, left_out)
+  _ = evaluate_each_way(sample, left_out)
 }

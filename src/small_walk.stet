@@ -6,7 +6,7 @@ import ./sums { Sums }
 pub const max_size = 8
 
 // Returns the total, and the pairs of the first `asked` rows.
-pub fn add_up(rows: [Columns], asked: Size) -> Sums {
+pub fn evaluate(rows: [Columns], asked: Size) -> Sums {
   require asked <= rows.size <= max_size
 
   var found = Sums(asked), factors = [0; max_size]

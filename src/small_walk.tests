@@ -5,7 +5,9 @@ import ./primes
 test "the plain form gives the plain counts" (sample: Sample, wanted: u8) {
   rows = Sample { ..sample, size: min(sample.size, max_size) }.rows()
   asked = wanted % (rows.size + 1)
-  plain.expect_remainders(rows, asked, primes.all[..1], [add_up(Matrix { rows }.bit_rows(), asked)])
+  plain.expect_remainders(rows, asked, primes.all[..1], [
+    evaluate(Matrix { rows }.bit_rows(), asked),
+  ])
 }
 
-expect add_up(Matrix { rows: rows_where(max_size, (_, _) => true) }.bit_rows(), 0).total == 40_320
+expect evaluate(Matrix { rows: rows_where(max_size, (_, _) => true) }.bit_rows(), 0).total == 40_320

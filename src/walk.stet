@@ -288,7 +288,7 @@ fn Walk.part_count(self) -> Int {
 }
 
 // Returns the sums under each prime, with the pairs of the first `asked` rows.
-pub fn add_up(rows: [Columns], asked: Size, under: [Prime]) -> List<Sums> {
+pub fn evaluate(rows: [Columns], asked: Size, under: [Prime]) -> List<Sums> {
   walk = Walk(rows, asked)
   parts = walk.part_count()
   steps = walk.step_count() / parts

@@ -3,7 +3,7 @@ import ./matrix { Matrix }
 import ./plain { Sample, rows_where }
 
 fn check_sums(rows: List<List<Bool>>, asked: Size) {
-  found = add_up(Matrix { rows }.bit_rows(), asked, plain.every_prime)
+  found = evaluate(Matrix { rows }.bit_rows(), asked, plain.every_prime)
   plain.expect_remainders(rows, asked, plain.every_prime, found)
 }
 
