@@ -161,22 +161,23 @@ fn Plan.totals<width>(self, under: [Prime], sizes: [Int]) -> List<Sums> {
   found
 }
 
-// Returns the sums under each prime, with the pairs of the first `asked` rows.
-pub fn Plan.evaluate(self, asked: Size, under: [Prime]) -> List<Sums> {
+// Returns the sums under each prime, with the pairs of the first `asked_count` rows.
+pub fn Plan.evaluate(self, asked_count: Size, under: [Prime]) -> List<Sums> {
   // The largest sizes take longest, so they go first. Starting threads takes as long as a small
   // sum.
   all_sizes = List.filled_by(@rows.size / 2 + 1, k => @rows.size / 2 - k)
-  sweeps = if asked == 0 { 1 } else { (asked / 8 + 2) * under.size }
+  sweeps = if asked_count == 0 { 1 } else { (asked_count / 8 + 2) * under.size }
   parts = if @work * sweeps < 400_000 { 1 } else { all_sizes.size }
-  sums.of_parts(parts, under.size, asked, part => {
+  sums.of_parts(parts, under.size, asked_count, part => {
     sizes = all_sizes.chunk(part, all_sizes.size / parts)
-    match (asked, under.size) {
+    match (asked_count, under.size) {
       (_, 0) => []
       (0, 1..=2) => @totals<2>(under, sizes)
       (0, _) => @totals<4>(under, sizes)
-      (_, 1) => @pair_sums<1>(asked, under, sizes)
-      (_, 2) => @pair_sums<2>(asked, under, sizes)
-      else => @pair_sums<2>(asked, under[..2], sizes) + @pair_sums<1>(asked, under[2..], sizes)
+      (_, 1) => @pair_sums<1>(asked_count, under, sizes)
+      (_, 2) => @pair_sums<2>(asked_count, under, sizes)
+      else => @pair_sums<2>(asked_count, under[..2], sizes)
+        + @pair_sums<1>(asked_count, under[2..], sizes)
     }
   })
 }

@@ -7,21 +7,21 @@ fn plan_for(rows: List<List<Bool>>) -> Plan {
   plan(Matrix { rows }.bit_rows(), 1 << 24) else panic("the list merges")
 }
 
-test "merging gives the plain counts" (sample: Sample, wanted: u8) {
-  asked = wanted % (sample.size + 1)
+test "merging gives the plain counts" (sample: Sample, pick: u8) {
+  asked_count = pick % (sample.size + 1)
   under = primes.all[..sample.seed % 4]
   plain.expect_remainders(
     sample.rows(),
-    asked,
+    asked_count,
     under,
-    plan_for(sample.rows()).evaluate(asked, under),
+    plan_for(sample.rows()).evaluate(asked_count, under),
   )
 }
 
 test "it does so under the spare prime, by itself or after the others" (sample: Sample) {
   rows = sample.rows()
-  (asked, under) = (sample.size, [primes.spare])
-  plain.expect_remainders(rows, asked, under, plan_for(rows).evaluate(asked, under))
+  (asked_count, under) = (sample.size, [primes.spare])
+  plain.expect_remainders(rows, asked_count, under, plan_for(rows).evaluate(asked_count, under))
 
   with_others = primes.all[..sample.seed % 4] + under
   plain.expect_remainders(rows, 0, with_others, plan_for(rows).evaluate(0, with_others))

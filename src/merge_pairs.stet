@@ -24,19 +24,20 @@ fn Plan.layer_starts(self, size: Int) -> List<Size> {
 // An asked row, and the step that multiplies its factor in.
 type Closing { row: Size, step: Size }
 
-// Adds up the terms of these sizes under `n` primes, for the total and the first `asked` rows.
-fn Plan.pair_sums<n>(self, asked: Size, under: [Prime], sizes: [Int]) -> List<Sums> {
+// Adds up the terms of these sizes under `n` primes, for the total and the first `asked_count`
+// rows.
+fn Plan.pair_sums<n>(self, asked_count: Size, under: [Prime], sizes: [Int]) -> List<Sums> {
   require under.size == n
 
   var closings = List<Closing>()
   for number, step in @steps {
     for row in step.closing_rows {
-      if row < asked { closings.push(Closing { row, step: number }) }
+      if row < asked_count { closings.push(Closing { row, step: number }) }
     }
   }
 
   all_live = sizes.map(size => @layer_starts(size)[@steps.size + 1]).max() else 0
-  var found = List.filled(n, Sums(asked))
+  var found = List.filled(n, Sums(asked_count))
   var space = Workspace<n> {
     plain: List.filled(all_live, [0.0; n]),
     latest: @two_layers<lanes.width>(sizes),

@@ -41,22 +41,26 @@ pub fn count(matrix: Matrix, wanted: [Pair]) -> Counts {
 
   // A task's counts take everyone's. If a walk is asked for few pairs, a recount from the tasks'
   // side is far quicker. It isn't for a list that merges, whose tasks' side may not.
-  people = Set.of(wanted.map(pair => pair.person)).keys()
-  tasks = Set.of(wanted.map(pair => pair.task)).keys()
-  counter = ryser.Counter(matrix, people)
-  needs_recount = counter.method is :walked(_) and 2 * (people.size + tasks.size) <= matrix.size()
-  asked = counter.order[..if needs_recount { people.size } else { matrix.size() }]
+  wanted_people = Set.of(wanted.map(pair => pair.person)).keys()
+  wanted_tasks = Set.of(wanted.map(pair => pair.task)).keys()
+  counter = ryser.Counter(matrix, wanted_people)
+  needs_recount =
+    counter.method is :walked(_) and 2 * (wanted_people.size + wanted_tasks.size) <= matrix.size()
+  asked_count = if needs_recount { wanted_people.size } else { matrix.size() }
+  asked_people = counter.order[..asked_count]
 
-  table = count_people(matrix, counter, asked.size)
+  table = count_people(matrix, counter, asked_count)
   counts = Counts {
     total: table.total,
     pairs: wanted.map(pair => {
-      table.rows[asked.find(pair.person) else panic("each pair's person was counted")][pair.task]
+      table.rows[
+        asked_people.find(pair.person) else panic("each pair's person was counted")
+      ][pair.task]
     }),
   }
 
   is_confirmed = if needs_recount {
-    recount_agrees(counts, wanted, tasks, recount(matrix, tasks))
+    recount_agrees(counts, wanted, wanted_tasks, recount(matrix, wanted_tasks))
   } else {
     tasks_add_up(table)
   }
@@ -68,25 +72,25 @@ pub fn count(matrix: Matrix, wanted: [Pair]) -> Counts {
 // `rows[k][task]` is the number of draws that give the task to the kth person who was counted.
 type Table { total: Count, rows: List<List<Count>> }
 
-// Counts all the pairs of the first `people` in the counter's order.
-fn count_people(matrix: Matrix, counter: ryser.Counter, people: Size) -> Table {
-  require people <= counter.order.size
+// Counts all the pairs of the first `asked_count` people in the counter's order.
+fn count_people(matrix: Matrix, counter: ryser.Counter, asked_count: Size) -> Table {
+  require asked_count <= counter.order.size
   proved require counter.matrix == matrix
-  claim result.rows.size == people
+  claim result.rows.size == asked_count
   claim every counts in result.rows {
     counts.size == matrix.size() and counts.sum() == result.total
   }
 
   claim if ryser.sums_were_right() {
-    result.total == matrix.draws() and every row, person in counter.order[..people] {
+    result.total == matrix.draws() and every row, person in counter.order[..asked_count] {
       every task in 0..matrix.size() { result.rows[row][task] == matrix.draws_with(person, task) }
     }
   }
 
-  asked = counter.order[..people]
-  (total, sums) = evaluate_for_pairs(matrix, counter, people)
-  rows = List.filled_by(people, row => {
-    List.filled_by(matrix.size(), task => rebuild_pair(matrix, asked, row, task, sums))
+  asked_people = counter.order[..asked_count]
+  (total, sums) = evaluate_for_pairs(matrix, counter, asked_count)
+  rows = List.filled_by(asked_count, row => {
+    List.filled_by(matrix.size(), task => rebuild_pair(matrix, asked_people, row, task, sums))
   })
 
   table = Table { total, rows }
@@ -125,19 +129,23 @@ spec fn is_confirmed_total(
 }
 
 // Whether these sums are right, and are under enough primes to tell any two possible counts apart.
-spec fn settle_counts(sums: [Sums], matrix: Matrix, asked: [Size]) -> Bool {
+spec fn settle_counts(sums: [Sums], matrix: Matrix, asked_people: [Size]) -> Bool {
   sums.size <= primes.all.size
-    and ryser.are_right(sums, matrix, asked, primes.all[..sums.size])
+    and ryser.are_right(sums, matrix, asked_people, primes.all[..sums.size])
     and matrix.draws() < primes.product(primes.all[..sums.size])
 }
 
 // Returns the total, and the sums under enough primes for any pair's count. Whatever the sums come
 // to, the total's primes exceed the bound.
-fn evaluate_for_pairs(matrix: Matrix, counter: ryser.Counter, people: Size) -> (Count, List<Sums>) {
-  require people <= counter.order.size
+fn evaluate_for_pairs(
+  matrix: Matrix,
+  counter: ryser.Counter,
+  asked_count: Size,
+) -> (Count, List<Sums>) {
+  require asked_count <= counter.order.size
   proved require counter.matrix == matrix
   claim if ryser.sums_were_right() {
-    result.0 == matrix.draws() and settle_counts(result.1, matrix, counter.order[..people])
+    result.0 == matrix.draws() and settle_counts(result.1, matrix, counter.order[..asked_count])
   }
 
   claim any ryser.Counter.evaluate(_, _, summed_under) returned _ {
@@ -151,18 +159,18 @@ fn evaluate_for_pairs(matrix: Matrix, counter: ryser.Counter, people: Size) -> (
   may_spare_a_pass = under.size == 3 and primes.enough_for(matrix.bound() / 128).size < 3
   if counter.method is :merged(_) and may_spare_a_pass {
     total = rebuild_total(matrix, [], counter.evaluate(0, under))
-    return (total, counter.evaluate(people, primes.enough_for(total)))
+    return (total, counter.evaluate(asked_count, primes.enough_for(total)))
   }
 
-  sums = counter.evaluate(people, under)
-  (rebuild_total(matrix, counter.order[..people], sums), sums)
+  sums = counter.evaluate(asked_count, under)
+  (rebuild_total(matrix, counter.order[..asked_count], sums), sums)
 }
 
-fn rebuild_total(matrix: Matrix, asked: [Size], sums: [Sums]) -> Count {
-  claim if settle_counts(sums, matrix, asked) { result == matrix.draws() }
+fn rebuild_total(matrix: Matrix, asked_people: [Size], sums: [Sums]) -> Count {
+  claim if settle_counts(sums, matrix, asked_people) { result == matrix.draws() }
 
   remainders = sums.map(under_prime => under_prime.total)
-  prove if settle_counts(sums, matrix, asked) {
+  prove if settle_counts(sums, matrix, asked_people) {
     primes.recombine(remainders) == matrix.draws()
   } by {
     primes.comes_back(remainders, matrix.draws())
@@ -171,18 +179,26 @@ fn rebuild_total(matrix: Matrix, asked: [Size], sums: [Sums]) -> Count {
   primes.recombine(remainders)
 }
 
-fn rebuild_pair(matrix: Matrix, asked: [Size], row: Size, task: Size, sums: [Sums]) -> Count {
-  require row < asked.size, asked[row] < matrix.size(), task < matrix.size()
-  claim if settle_counts(sums, matrix, asked) { result == matrix.draws_with(asked[row], task) }
+fn rebuild_pair(
+  matrix: Matrix,
+  asked_people: [Size],
+  row: Size,
+  task: Size,
+  sums: [Sums],
+) -> Count {
+  require row < asked_people.size, asked_people[row] < matrix.size(), task < matrix.size()
+  claim if settle_counts(sums, matrix, asked_people) {
+    result == matrix.draws_with(asked_people[row], task)
+  }
 
-  if not matrix.rows[asked[row]][task] { return 0 }
+  if not matrix.rows[asked_people[row]][task] { return 0 }
 
   remainders = sums.map(under_prime => under_prime.pairs[row][task])
-  prove if settle_counts(sums, matrix, asked) {
-    primes.recombine(remainders) == matrix.draws_with(asked[row], task)
+  prove if settle_counts(sums, matrix, asked_people) {
+    primes.recombine(remainders) == matrix.draws_with(asked_people[row], task)
   } by {
-    the_total_bounds_each_pair(matrix, asked[row])
-    primes.comes_back(remainders, matrix.draws_with(asked[row], task))
+    the_total_bounds_each_pair(matrix, asked_people[row])
+    primes.comes_back(remainders, matrix.draws_with(asked_people[row], task))
   }
 
   primes.recombine(remainders)

@@ -2,16 +2,16 @@ import random
 import ./plain { Sample, everyone, rows_where }
 import ./walk
 
-fn table_for(matrix: Matrix, asked: [Size]) -> Table {
-  count_people(matrix, ryser.Counter(matrix, asked), asked.size)
+fn table_for(matrix: Matrix, asked_people: [Size]) -> Table {
+  count_people(matrix, ryser.Counter(matrix, asked_people), asked_people.size)
 }
 
 test "the total and each asked person's counts are the plain ones" (sample: Sample, left_out: u8) {
   rows = sample.rows()
-  asked = everyone(rows.size).reversed().filter(person => not matrix.has(left_out, person))
-  counted = table_for(Matrix { rows }, asked)
+  asked_people = everyone(rows.size).reversed().filter(person => not matrix.has(left_out, person))
+  counted = table_for(Matrix { rows }, asked_people)
   expect counted.total == plain.count_draws(rows)
-  expect counted.rows == asked.map(person => {
+  expect counted.rows == asked_people.map(person => {
     List.filled_by(rows.size, task => Count(plain.count_pair_draws(rows, person, task)))
   })
 }

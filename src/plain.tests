@@ -55,12 +55,13 @@ expect count_draws(rows_where(5, (person, task) => person != task)) == 44
 
 pub const every_prime: List<Prime> = primes.all + [primes.spare]
 
-// Checks the sums under each prime, for the total and for the first `asked` rows' allowed pairs.
-pub fn expect_remainders(rows: [List<Bool>], asked: Size, under: [Prime], found: [Sums]) {
+// Checks the sums under each prime, for the total and for the first `asked_count` rows' allowed
+// pairs.
+pub fn expect_remainders(rows: [List<Bool>], asked_count: Size, under: [Prime], found: [Sums]) {
   total = count_draws(rows)
   for k, prime in under { expect (found[k].total - total) % prime == 0 }
 
-  for person, tasks in allowed_tasks(rows[..asked]) {
+  for person, tasks in allowed_tasks(rows[..asked_count]) {
     for task in tasks {
       count = count_pair_draws(rows, person, task)
       for k, prime in under { expect (found[k].pairs[person][task] - count) % prime == 0 }

@@ -39,36 +39,37 @@ pub fn Counter.new(matrix: Matrix, first: [Size]) -> Counter {
   }
 }
 
-// Returns the sums under each prime, with the pairs of the first `people` in the order.
-pub fn Counter.evaluate(self, people: Size, under: [Prime]) -> List<Sums> {
+// Returns the sums under each prime, with the pairs of the first `asked_count` people in the order.
+pub fn Counter.evaluate(self, asked_count: Size, under: [Prime]) -> List<Sums> {
   match @method {
-    :small(rows) => List.filled(under.size, small_walk.evaluate(rows, people))
-    :merged(plan) => plan.evaluate(people, under)
-    :walked(rows) => walk.evaluate(rows, people, under)
+    :small(rows) => List.filled(under.size, small_walk.evaluate(rows, asked_count))
+    :merged(plan) => plan.evaluate(asked_count, under)
+    :walked(rows) => walk.evaluate(rows, asked_count, under)
   }
 }
 
 // Whether each call of `evaluate` so far has given the true counts' remainders. That's only tested,
 // so it's the condition of every claim that a count is exact.
 pub spec fn sums_were_right() -> Bool {
-  every Counter.evaluate(counter, people, under) returned found {
-    people <= counter.order.size
-      and are_right(found, counter.matrix, counter.order[..people], under)
+  every Counter.evaluate(counter, asked_count, under) returned found {
+    asked_count <= counter.order.size
+      and are_right(found, counter.matrix, counter.order[..asked_count], under)
   }
 }
 
-pub spec fn are_right(found: [Sums], matrix: Matrix, people: [Size], under: [Prime]) -> Bool {
+pub spec fn are_right(found: [Sums], matrix: Matrix, asked_people: [Size], under: [Prime]) -> Bool {
   found.size == under.size
-    and every k in 0..under.size { is_right(found[k], matrix, people, under[k]) }
+    and every k in 0..under.size { is_right(found[k], matrix, asked_people, under[k]) }
 }
 
-pub spec fn is_right(found: Sums, matrix: Matrix, people: [Size], prime: Prime) -> Bool {
+pub spec fn is_right(found: Sums, matrix: Matrix, asked_people: [Size], prime: Prime) -> Bool {
   found.total.floor_mod(prime) == matrix.draws() % prime
-    and found.pairs.size == people.size
-    and every row in 0..people.size {
+    and found.pairs.size == asked_people.size
+    and every row in 0..asked_people.size {
       every task in 0..matrix.rows.size {
-        if ways.allows(matrix.rows, people[row], task) {
-          found.pairs[row][task].floor_mod(prime) == matrix.draws_with(people[row], task) % prime
+        if ways.allows(matrix.rows, asked_people[row], task) {
+          found.pairs[row][task].floor_mod(prime)
+            == matrix.draws_with(asked_people[row], task) % prime
         }
       }
     }

@@ -82,8 +82,8 @@ fn rank(row: Columns) -> Int {
   max(step_columns - (row >> first_step_column).trailing_zeros(), 0)
 }
 
-// The first `asked` rows are those whose pairs are being counted.
-pub fn Sieve.new(rows: [Columns], asked: Size = 0) -> Sieve {
+// The first `asked_count` rows are those whose pairs are being counted.
+pub fn Sieve.new(rows: [Columns], asked_count: Size = 0) -> Sieve {
   require rows.size <= max_size
 
   order = List.filled_by(rows.size, row => Size(row)).sorted_by(row => rank(rows[row]))
@@ -99,7 +99,7 @@ pub fn Sieve.new(rows: [Columns], asked: Size = 0) -> Sieve {
   step_gains = List.filled_by(1 << step_columns, k => gains(sorted, u32(k << first_step_column)))
   var unasked = [u16(0); max_size]
   for place, row in order {
-    unasked[place] = if row < asked { 0 } else { 0xffff }
+    unasked[place] = if row < asked_count { 0 } else { 0xffff }
   }
 
   Sieve { order, starts, table, unasked, step_gains }

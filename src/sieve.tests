@@ -1,12 +1,17 @@
 import random
 
-// The subsets that have `zeros` factors at zero, all of them in the first `asked` rows.
-fn plain_sift(rows: [Columns], empty_factors: Factors, asked: Size, zeros: Size) -> List<u16> {
+// The subsets that have `zeros` factors at zero, all of them in the first `asked_count` rows.
+fn plain_sift(
+  rows: [Columns],
+  empty_factors: Factors,
+  asked_count: Size,
+  zeros: Size,
+) -> List<u16> {
   List.filled_by(1 << columns, subset => u16(subset)).filter(subset => {
     var found = 0
     for row, allowed in rows {
       if empty_factors[row] + (allowed & subset).count_ones() != 0 { continue }
-      if row >= asked { return false }
+      if row >= asked_count { return false }
       found += 1
     }
 
@@ -26,14 +31,15 @@ test "it finds just the subsets with no factor at zero, and those with one asked
   var factors = [Factor(0); max_size]
   for edit factor in factors { factor = Factor(rng.below(20) - 17) }
 
-  asked = rng.below(rows.size) + 1
+  asked_count = rng.below(rows.size) + 1
   expected = plain_sift(rows, factors, 0, 0)
   var nonzero = Subsets(), one_zero = Subsets()
   Sieve(rows).sift(factors, edit nonzero)
   expect nonzero.sorted() == expected
 
-  Sieve(rows, asked).sift_for_pairs(factors, edit nonzero, edit one_zero)
-  expect nonzero.sorted() == expected and one_zero.sorted() == plain_sift(rows, factors, asked, 1)
+  Sieve(rows, asked_count).sift_for_pairs(factors, edit nonzero, edit one_zero)
+  expect nonzero.sorted() == expected
+    and one_zero.sorted() == plain_sift(rows, factors, asked_count, 1)
 }
 
 test "a list can hold every subset, and then none" {

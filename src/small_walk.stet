@@ -5,11 +5,11 @@ import ./sums { Sums }
 // No sum over so few columns comes near a prime, so it's the same under all of them.
 pub const max_size = 8
 
-// Returns the total, and the pairs of the first `asked` rows.
-pub fn evaluate(rows: [Columns], asked: Size) -> Sums {
-  require asked <= rows.size <= max_size
+// Returns the total, and the pairs of the first `asked_count` rows.
+pub fn evaluate(rows: [Columns], asked_count: Size) -> Sums {
+  require asked_count <= rows.size <= max_size
 
-  var found = Sums(asked), factors = [0; max_size]
+  var found = Sums(asked_count), factors = [0; max_size]
   for row, allowed in rows { factors[row] = allowed.count_ones() }
 
   // This is a Gray code, which starts from all the columns, and adds or removes one at each step.
@@ -19,9 +19,9 @@ pub fn evaluate(rows: [Columns], asked: Size) -> Sums {
     found.total += before[rows.size]
 
     var after = 1
-    for row in reverse 0..if asked > 0 { rows.size } else { 0 } {
+    for row in reverse 0..if asked_count > 0 { rows.size } else { 0 } {
       without_row = before[row] * after
-      if row < asked and without_row != 0 {
+      if row < asked_count and without_row != 0 {
         matrix.each_column(subset, column => { found.pairs[row][column] += without_row })
       }
 

@@ -2,11 +2,11 @@ import ./matrix { Matrix }
 import ./plain { Sample, rows_where }
 import ./primes
 
-test "the plain form gives the plain counts" (sample: Sample, wanted: u8) {
+test "the plain form gives the plain counts" (sample: Sample, pick: u8) {
   rows = Sample { ..sample, size: min(sample.size, max_size) }.rows()
-  asked = wanted % (rows.size + 1)
-  plain.expect_remainders(rows, asked, primes.all[..1], [
-    evaluate(Matrix { rows }.bit_rows(), asked),
+  asked_count = pick % (rows.size + 1)
+  plain.expect_remainders(rows, asked_count, primes.all[..1], [
+    evaluate(Matrix { rows }.bit_rows(), asked_count),
   ])
 }
 

@@ -6,8 +6,8 @@ import ./matrix { max_size }
 // `pairs[row][column]` means nothing if that pair isn't allowed.
 pub data Sums { total: Int, pairs: List<[Int; max_size]> }
 
-pub fn Sums.new(asked_rows: Size) -> Sums {
-  Sums { total: 0, pairs: List.filled(asked_rows, [0; max_size]) }
+pub fn Sums.new(asked_count: Size) -> Sums {
+  Sums { total: 0, pairs: List.filled(asked_count, [0; max_size]) }
 }
 
 pub fn Sums.add(edit self, more: Sums) {
@@ -21,7 +21,7 @@ pub fn Sums.add(edit self, more: Sums) {
 pub fn of_parts(
   parts: Size,
   prime_count: Size,
-  asked_rows: Size,
+  asked_count: Size,
   sums_of: pure fn(Int) -> List<Sums>,
 ) -> List<Sums> {
   if parts == 1 { return sums_of(0) }
@@ -29,7 +29,7 @@ pub fn of_parts(
   parallel.fold(
     parts,
     parts,
-    List.filled(prime_count, Sums(asked_rows)),
+    List.filled(prime_count, Sums(asked_count)),
     (edit sums, part) => add_each(edit sums, sums_of(part)),
     (edit sums, take more) => add_each(edit sums, more),
   )

@@ -25,7 +25,7 @@ type BlockCount = Int where 0 <= it <= max_blocks
 type Walk {
   rows: List<Columns>,
   column_order: List<Int>,  // Where each of these rows' columns was in the matrix.
-  asked: Size,              // How many of the first rows have their pairs counted.
+  asked_count: Size,        // How many of the first rows have their pairs counted.
   empty_factors: Factors,   // The factors of the empty subset's term.
   gains: List<Gains>,       // What each walked column adds to the factors.
   sieve: Sieve,
@@ -33,7 +33,7 @@ type Walk {
 
 // The padding leaves the permanent as it was. A small matrix gains people who can each take only a
 // task of their own, and the spare rows of a block have the factor 1.
-fn Walk.new(given: [Columns], asked: Size = 0) -> Walk {
+fn Walk.new(given: [Columns], asked_count: Size = 0) -> Walk {
   var padded = copy given
   for row in given.size..sieve.columns { padded.push(u32(1) << row) }
 
@@ -51,7 +51,7 @@ fn Walk.new(given: [Columns], asked: Size = 0) -> Walk {
     sieve.gains(rows, u32(1) << (sieve.columns + walked))
   })
 
-  Walk { rows, column_order, asked, empty_factors, gains, sieve: Sieve(rows, asked) }
+  Walk { rows, column_order, asked_count, empty_factors, gains, sieve: Sieve(rows, asked_count) }
 }
 
 fn Walk.step_count(self) -> Int { 1 << @gains.size }
@@ -248,7 +248,7 @@ simd fn Chunk.add_terms(self, moduli: [Modulus], edit sums: [Lanes]) {
 fn Walk.sum_steps(self, first_step: Int, steps: Int, under: [Prime]) -> List<Sums> {
   moduli = under.map(prime => Modulus(prime))
   var totals = List.filled(under.size, lanes.zeros), chunk = Chunk {}, nonzero = Subsets()
-  if @asked == 0 {
+  if @asked_count == 0 {
     @each_position(first_step, steps, position => {
       @sieve.sift(position.factors, edit nonzero)
       for first in 0..nonzero.count by chunk_size {
@@ -260,7 +260,7 @@ fn Walk.sum_steps(self, first_step: Int, steps: Int, under: [Prime]) -> List<Sum
     return totals.map(total => Sums { total: lanes.total(total), pairs: [] })
   }
 
-  var pairs = PairSums(moduli, @asked), one_zero = Subsets()
+  var pairs = PairSums(moduli, @asked_count), one_zero = Subsets()
   @each_position(first_step, steps, position => {
     @sieve.sift_for_pairs(position.factors, edit nonzero, edit one_zero)
     pairs.move_to(position.subset)
@@ -283,14 +283,14 @@ fn Walk.sum_steps(self, first_step: Int, steps: Int, under: [Prime]) -> List<Sum
 // Starting threads takes as long as a short walk. A longer one is cut into more parts than there
 // are cores, since steps differ a lot in how many terms they have.
 fn Walk.part_count(self) -> Int {
-  if @step_count() * (@asked + 4) <= 1024 { return 1 }
+  if @step_count() * (@asked_count + 4) <= 1024 { return 1 }
   if @step_count() <= 1024 { 16 } else { 64 }
 }
 
-// Returns the sums under each prime, with the pairs of the first `asked` rows.
-pub fn evaluate(rows: [Columns], asked: Size, under: [Prime]) -> List<Sums> {
-  walk = Walk(rows, asked)
+// Returns the sums under each prime, with the pairs of the first `asked_count` rows.
+pub fn evaluate(rows: [Columns], asked_count: Size, under: [Prime]) -> List<Sums> {
+  walk = Walk(rows, asked_count)
   parts = walk.part_count()
   steps = walk.step_count() / parts
-  sums.of_parts(parts, under.size, asked, part => walk.sum_steps(part * steps, steps, under))
+  sums.of_parts(parts, under.size, asked_count, part => walk.sum_steps(part * steps, steps, under))
 }

@@ -2,13 +2,13 @@ import random
 import ./matrix { Matrix }
 import ./plain { Sample, rows_where }
 
-fn check_sums(rows: List<List<Bool>>, asked: Size) {
-  found = evaluate(Matrix { rows }.bit_rows(), asked, plain.every_prime)
-  plain.expect_remainders(rows, asked, plain.every_prime, found)
+fn check_sums(rows: List<List<Bool>>, asked_count: Size) {
+  found = evaluate(Matrix { rows }.bit_rows(), asked_count, plain.every_prime)
+  plain.expect_remainders(rows, asked_count, plain.every_prime, found)
 }
 
-test "the alternating sum gives the plain counts" (sample: Sample, asked: u8) {
-  check_sums(sample.rows(), asked % (sample.size + 1))
+test "the alternating sum gives the plain counts" (sample: Sample, pick: u8) {
+  check_sums(sample.rows(), pick % (sample.size + 1))
 }
 
 test "it gives the total at each size" {
@@ -55,7 +55,8 @@ test "steps through a large matrix add up the formula's terms" {
   subsets = List.filled_by(2 << 16, k => walked_subset(first + (k >> 16)) | u32(k & 0xffff))
   total = subsets.sum(subset => walk.plain_term(subset, prime))
   expect (found.total - total) % prime == 0
-  expect (Walk { ..walk, asked: 0 }.sum_steps(first, 2, [prime])[0].total - total) % prime == 0
+  expect (Walk { ..walk, asked_count: 0 }.sum_steps(first, 2, [prime])[0].total - total) % prime
+    == 0
 
   // A column from each of the bins' fields, and the first and last walked ones.
   for (row, column) in [(0, 1), (size - 1, 6), (9, 15), (size - 4, 16), (6, size - 1)] {

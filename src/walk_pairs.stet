@@ -20,7 +20,7 @@ pub proof fn digits_stay_exact() {
 }
 
 type PairSums {
-  asked: Size,
+  asked_count: Size,
   moduli: List<Modulus>,
   low: Bins,
   high: Bins,
@@ -28,9 +28,15 @@ type PairSums {
   low_digits: [F64; chunk_size] = [0.0; chunk_size],  // Those of a chunk that are yet to be binned.
 }
 
-fn PairSums.new(moduli: [Modulus], asked: Size) -> PairSums {
-  too_long = moduli.map(modulus => Bins([modulus], asked))
-  PairSums { asked, moduli, low: Bins(moduli, asked), high: Bins(moduli, asked), too_long }
+fn PairSums.new(moduli: [Modulus], asked_count: Size) -> PairSums {
+  too_long = moduli.map(modulus => Bins([modulus], asked_count))
+  PairSums {
+    asked_count,
+    moduli,
+    low: Bins(moduli, asked_count),
+    high: Bins(moduli, asked_count),
+    too_long,
+  }
 }
 
 fn PairSums.move_to(edit self, walked: Columns) {
@@ -132,7 +138,7 @@ simd fn PairSums.add_one_zero(edit self, chunk: Chunk) {
 
 // Adds each term to every asked row, divided by that row's factor.
 fn PairSums.add_nonzero(edit self, chunk: Chunk, position: Position) {
-  match @asked.ceil_div(block_rows) {
+  match @asked_count.ceil_div(block_rows) {
     1 => @add_to_blocks<1>(chunk, position)
     2 => @add_to_blocks<2>(chunk, position)
     3 => @add_to_blocks<3>(chunk, position)
@@ -147,7 +153,7 @@ simd fn PairSums.add_to_blocks<blocks>(edit self, chunk: Chunk, position: Positi
     if fits_two_digits(chunk.halves(at)) {
       @add_two_digits<blocks>(chunk.subsets[at], chunk.halves(at), factors)
     } else {
-      for row in 0..@asked {
+      for row in 0..@asked_count {
         @add_too_long(chunk, at, Row(row), factors[row / block_rows][row % block_rows])
       }
     }
@@ -209,11 +215,11 @@ inline fn PairSums.add_two_digits<blocks>(
 simd fn PairSums.finish(edit self, column_order: [Int]) -> List<List<[Int; max_size]>> {
   @low.empty()
   @high.empty()
-  var found = List.filled(@moduli.size, List.filled(@asked, [0; max_size]))
+  var found = List.filled(@moduli.size, List.filled(@asked_count, [0; max_size]))
   for k, modulus in @moduli {
     @too_long[k].empty()
     for place, column in column_order {
-      for row in 0..@asked {
+      for row in 0..@asked_count {
         high = modulus.product(@high.sum(k, row, place), modulus.remainder(digit_base))
         found[k][row][column] =
           lanes.to_int(high + @low.sum(k, row, place) + @too_long[k].sum(0, row, place))
