@@ -161,12 +161,20 @@ fn Plan.totals<width>(self, under: [Prime], sizes: [Int]) -> List<Sums> {
   found
 }
 
+// About how many times the steps are gone through for each size. A total takes one sweep, with a
+// lane for each prime. Pairs take, for each prime, about two plain sweeps and a lane for each row.
+fn estimated_sweeps(asked_count: Size, prime_count: Size) -> Int {
+  plain_sweeps = 2
+  if asked_count == 0 { 1 } else { (asked_count / lanes.width + plain_sweeps) * prime_count }
+}
+
 // Returns the sums under each prime, with the pairs of the first `asked_count` rows.
 pub fn Plan.evaluate(self, asked_count: Size, under: [Prime]) -> List<Sums> {
-  // The largest sizes take longest, so they go first. Starting threads takes as long as a small
-  // sum.
+  // The largest sizes take longest, so they go first.
   all_sizes = List.filled_by(@rows.size / 2 + 1, k => @rows.size / 2 - k)
-  sweeps = if asked_count == 0 { 1 } else { (asked_count / 8 + 2) * under.size }
+
+  // Starting threads takes as long as a small sum.
+  sweeps = estimated_sweeps(asked_count, under.size)
   parts = if @work * sweeps < 400_000 { 1 } else { all_sizes.size }
   sums.of_parts(parts, under.size, asked_count, part => {
     sizes = all_sizes.chunk(part, all_sizes.size / parts)

@@ -112,6 +112,8 @@ simd fn PairSums.add_too_long(edit self, chunk: Chunk, at: Int, row: Row, factor
 
 // Adds each term to the one row whose factor was zero.
 simd fn PairSums.add_one_zero(edit self, chunk: Chunk) {
+  // The compiler gives `add_to_blocks` a version for AVX-512 by itself, but this gets one only by
+  // asking. Without it, all the pairs of a scattered group of 32 take about a tenth longer.
   simd512.enable()
   each_bit(@find_low_digits(chunk), at => {
     halves = chunk.halves(at)
