@@ -53,9 +53,8 @@ pub fn count(matrix: Matrix, wanted: [Pair]) -> Counts {
   counts = Counts {
     total: table.total,
     pairs: wanted.map(pair => {
-      table.rows[
-        asked_people.find(pair.person) else panic("each pair's person was counted")
-      ][pair.task]
+      row = asked_people.find(pair.person) else panic("each pair's person was counted")
+      table.rows[row][pair.task]
     }),
   }
 
