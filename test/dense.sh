@@ -6,6 +6,11 @@ set -eu
 . "$(dirname "$0")/lists.sh"
 
 make_list 32 '(p * p * t + 7 * t * t + 13 * p) % 101 < 72'
+draws=4,141,841,379,180,176,655,051,226,038,666
 "$PROGRAM" list --all > out
-expect_equal "$(total)" 4,141,841,379,180,176,655,051,226,038,666
+expect_equal "$(total)" $draws
 expect_equal "$(pair_counts | cksum)" '1235214589 29120'
+
+# A total that's asked for by itself is summed another way.
+"$PROGRAM" list > out
+expect_equal "$(total)" $draws

@@ -15,8 +15,3 @@ expected=$(pair_counts | sed -n '1p; $p')
 "$PROGRAM" list $pairs > out
 expect_equal "$(total)" 91,203,034,502,795,059,183,898
 expect_equal "$(pair_counts)" "$expected"
-
-# Just the total, of the list in dense.sh, whose terms are the longest.
-make_list 32 '(p * p * t + 7 * t * t + 13 * p) % 101 < 72'
-"$PROGRAM" list > out
-expect_equal "$(total)" 4,141,841,379,180,176,655,051,226,038,666

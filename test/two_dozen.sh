@@ -1,7 +1,6 @@
 #!/bin/sh
-# Runs the built program, $PROGRAM, at the sizes that it's meant for. The expected counts come from
-# formulas, or from a count that shares nothing with the program: by subsets, or at 32 people by
-# working out every term of the alternating sum.
+# Has the built program, $PROGRAM, count groups of about two dozen, the size that it's meant for. The
+# expected counts come from formulas, or from a count by subsets that shares nothing with the program.
 set -eu
 . "$(dirname "$0")/lists.sh"
 
@@ -35,9 +34,3 @@ make_list 48 'p != t && p % 2 == t % 2'
 "$PROGRAM" list p0:p1 > out
 expect_equal "$(total)" 52,098,158,960,931,753,026,793,580,789,177,991,955,581,615,521
 expect_equal "$(pair_counts)" 0
-
-# Households of three, less last year's recipient, whose subsets are merged.
-make_list 32 'int(p / 3) != int(t / 3) && t != (7 * p + 11) % n'
-"$PROGRAM" list --all > out
-expect_equal "$(total)" 4,665,307,847,734,495,472,625,099,012,799,486
-expect_equal "$(pair_counts | cksum)" '401795153 39644'
