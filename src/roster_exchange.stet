@@ -54,8 +54,9 @@ fn parse_exchange_line(bytes: [u8]) -> (Heading, List<Str>)? {
 }
 
 fn parse_heading(text: Str) -> Heading {
-  (person, word) = split_last_word(text)
-  match heading_for(person, word) {
+  (trimmed, _) = unicode.split_suffix_where(text, char => is_blank(char))
+  (person, word) = unicode.split_suffix_where(trimmed, char => not char.is_space())
+  match heading_for(person, key_of(word)) {
     some(:never_draws(name)) => :never_draws(parse_name(name))
     some(:only_draws(name)) => :only_draws(parse_name(name))
     some(heading) => heading
@@ -65,27 +66,21 @@ fn parse_heading(text: Str) -> Heading {
 
 // Whether the text before a plain list's colon shows that an exchange was meant.
 fn is_exchange_heading(text: Str) -> Bool {
-  (person, word) = split_last_word(text)
-  match heading_for(person, word) {
-    // Someone may be called just `Never` or `Only`.
-    some(:never_draws(name) | :only_draws(name)) => not name.is_empty()
+  key = key_of(text)
+  if key.cut_last(' ') is (person, some(word)) { return heading_for(person, word) is not none }
+
+  match heading_for("", key) {
+    some(:never_draws(_) | :only_draws(_)) => false  // Someone may be called just `Never`.
     some(_) => true
-    none => person.is_empty() and word == opening_word
+    none => key == opening_word
   }
 }
 
-// Returns what comes before the last word, and that word's key.
-fn split_last_word(text: Str) -> (Str, Text) {
-  (trimmed, _) = unicode.split_suffix_where(text, char => is_blank(char))
-  (before, word) = unicode.split_suffix_where(trimmed, char => not char.is_space())
-  (before, key_of(word))
-}
-
 // Only the last word says what kind of line it is, so a name may hold any of the six.
-fn heading_for(person: Str, word: Str) -> Heading? {
+fn heading_for(person: Str, word_key: Str) -> Heading? {
   from person
 
-  match word {
+  match word_key {
     "never" => :never_draws(person)
     "only" => :only_draws(person)
     "people" if person.is_empty() => :people
