@@ -22,7 +22,8 @@ pub spec fn Grid.is_exact(self, choices: Choices) -> Bool {
     }
 }
 
-spec fn is_cell_of(cell: Chance<percent>?, choices: Choices, person: Int, task: Int) -> Bool {
+// The scale is spelled out, so that changing `percent` would break this.
+spec fn is_cell_of(cell: Chance<100>?, choices: Choices, person: Int, task: Int) -> Bool {
   is_allowed = choices.tasks_of.get(person) is some(listed) and listed.has(task)
   chance = cell else return not is_allowed
   is_allowed and odds.is_chance_of(chance, choices.draws_with(person, task), choices.draws())

@@ -47,9 +47,10 @@ pub fn chance<scale>(count: Count, total: Count) -> Chance<scale> {
 // All that's printed about a pair. With no draw to pick, there are no odds.
 pub data Finding { draws: Nat, odds: Fraction?, chance: Chance<basis_points> }
 
-// Whether this is what to say of a pair that's in `count` of the `total` draws.
+// Whether this is what to say of a pair that's in `count` of the `total` draws. The scale is
+// spelled out, so that changing `basis_points` would break this.
 pub spec fn Finding.is_exact(self, count: Int, total: Int) -> Bool {
-  @draws.value() == count and is_chance_of(@chance, count, total) and match @odds {
+  @draws.value() == count and is_chance_of<10_000>(@chance, count, total) and match @odds {
     some(odds) =>
       total > 0 and odds.denominator > 0 and odds.numerator * total == count * odds.denominator
     none => total == 0

@@ -4,7 +4,7 @@ part report_grid, report_pairs
 import unicode
 import ./digits { add_digits, add_with_commas, with_commas }
 import ./grid { Grid }
-import ./matrix { Count, Pair }
+import ./matrix { Pair }
 import ./names { Names }
 import ./odds { Chance, Finding, Fraction, basis_points, percent }
 import ./roster { Roster }
