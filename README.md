@@ -1,45 +1,30 @@
 # draws
 
-Counts exactly how many ways people can be matched one to one with their permitted tasks, such as
-the valid draws of a gift exchange, and gives the exact odds of each pairing.
+`draws` is a command for the organizer of a gift exchange. You tell it who takes part and who may
+not draw whom. It tells you exactly how many valid draws there are and how likely each pairing is,
+and it points out the pairings that are forced or impossible. It doesn't make the draw for you.
 
-Build it with `stet release -o out/draws`.
+It can also count any other way of matching people one to one with their permitted tasks.
 
-## Using it
-List each person's choices. `examples/office.txt` has:
+## Counting an exchange
+Build the program from this folder, with `stet release -o out/draws`. That proves and tests it too,
+so the first build takes a few minutes.
+
+Describe your exchange in a text file that begins with the word `exchange`. Everyone may draw anyone
+but themselves, unless a line bars it. This is `examples/exchange.txt`:
 
     # Ann and Bob are a couple, and Flo is new and only knows Ed.
-    Ann: Cy, Di, Ed
-    Bob: Cy, Di, Flo
-    Cy: Ann, Bob, Di, Ed, Flo
-    Di: Ann, Bob, Cy, Ed
-    Ed: Ann, Bob, Cy, Di, Flo
-    Flo: Ed
+    exchange
+    household: Ann, Bob
+    people: Cy, Di, Ed, Flo
+    Ann never: Flo
+    Bob never: Ed
+    Di never: Flo
+    Flo only: Ed
 
-Then ask about a pair, or about all of one person's choices:
+Then ask for every chance in one grid:
 
-    $ out/draws examples/office.txt Ann Flo:Ed
-    6 people, 6 tasks, 2 independent groups
-    Valid draws: 16
-
-    Person  Task  Draws  Odds      Chance
-    Ann     Cy        8   1/2      50.00%
-    Ann     Di        8   1/2      50.00%
-    Ann     Ed        0   0/1  impossible
-    Flo     Ed       16   1/1      forced
-
-With no pairs it prints just the total, and `--all` prints every allowed pair. A file named `-` is
-standard input. The odds assume that every valid draw is as likely as any other, which isn't so if
-people pull names from a hat one after another.
-
-It exits with 0 for an answer, even of no draws, 1 for a list, a pair or a grid that it refuses, 2
-for a wrong command line or a file that can't be read, and 3 if output was lost. If one of its own
-checks fails, which would be a bug, it prints no answer and exits with 101.
-
-## Every chance in one grid
-`--grid` prints a row for each person and a column for each task, for a plain list or an exchange:
-
-    $ out/draws examples/office.txt --grid
+    $ out/draws examples/exchange.txt --grid
     6 people, 6 tasks, 2 independent groups
     Valid draws: 16
 
@@ -51,34 +36,15 @@ checks fails, which would be a bug, it prints no answer and exits with 101.
     Ed      25%  25%  13%  13%     -  25%
     Flo       -    -    -    -  100%    -
 
-| Cell | The pair is |
-|-|-|
-| `-` | not allowed |
-| `0%` | allowed, but impossible |
-| `<1%` | possible, with a chance that would round to 0% |
-| `1%` to `99%` | that likely, to the nearest 1% with a tie going up |
-| `>99%` | not forced, with a chance that would round to 100% |
-| `100%` | forced |
+This exchange has 16 valid draws. Each row shows whom that person may draw, which the program calls
+their *task*. Flo always draws Ed, so nobody else can. That makes her an *independent group*, whose
+draw doesn't affect that of the other five.
 
-Tasks that have a person's name come first, in the people's order, and any others follow as first
-listed. With no tasks there's no grid, and one of over 100 people is refused. `--grid` can't be
-given with `--all` or a pair. It does the same counting as `--all`.
+The chances assume that every valid draw is as likely as any other, which isn't so if people pull
+names from a hat one after another.
 
-## Describing an exchange
-For a gift exchange, you can write just what you know. Begin the list with the word `exchange`, and
-everyone may draw anyone but themselves, unless a line bars it. `examples/exchange.txt` gives the
-same answers as the plain list above:
-
-    # The same office, as its organizer knows it.
-    exchange
-    household: Ann, Bob
-    people: Cy, Di, Ed, Flo
-    Ann never: Flo
-    Bob never: Ed
-    Di never: Flo
-    Flo only: Ed
-
-The other lines come in any order and number.
+### The lines of an exchange
+After the word `exchange`, these lines may come in any order and number.
 
 | Line | Meaning |
 |-|-|
@@ -91,6 +57,56 @@ The other lines come in any order and number.
 
 Introduce each person once, and up to 1,000 in all. A name that's introduced twice, or nowhere, is
 refused. So is one that begins with `#`, since a line such as `#3 never: Ann` is a comment.
+
+### Reading the grid
+| Cell | The pair is |
+|-|-|
+| `-` | not allowed |
+| `0%` | allowed, but impossible |
+| `<1%` | possible, with a chance that would round to 0% |
+| `1%` to `99%` | that likely, to the nearest 1% with a tie going up |
+| `>99%` | not forced, with a chance that would round to 100% |
+| `100%` | forced |
+
+A grid of over 100 people is refused. `--grid` does the same counting as `--all`, and can't be given
+with that or with a pair.
+
+### Exact odds
+For exact counts and odds, ask about a pair, or about all of one person's choices:
+
+    $ out/draws examples/exchange.txt Ann Flo:Ed
+    6 people, 6 tasks, 2 independent groups
+    Valid draws: 16
+
+    Person  Task  Draws  Odds      Chance
+    Ann     Cy        8   1/2      50.00%
+    Ann     Di        8   1/2      50.00%
+    Ann     Ed        0   0/1  impossible
+    Flo     Ed       16   1/1      forced
+
+With no pairs it prints just the total, and `--all` prints every allowed pair.
+
+## Counting a plain list
+If the tasks aren't people, or each person has few choices, you can list each person's choices
+instead. This is `examples/office.txt`, which gives the same answers as the exchange above:
+
+    # The office in exchange.txt, with each allowed pair written out.
+    Ann: Cy, Di, Ed
+    Bob: Cy, Di, Flo
+    Cy: Ann, Bob, Di, Ed, Flo
+    Di: Ann, Bob, Cy, Ed
+    Ed: Ann, Bob, Cy, Di, Flo
+    Flo: Ed
+
+You can ask the same questions of it. In its grid, tasks that have a person's name come first, in
+the people's order, and any others follow as first listed. With no tasks there's no grid.
+
+## Input and exit codes
+A file named `-` is standard input.
+
+The program exits with 0 for an answer, even of no draws, 1 for a list, a pair or a grid that it
+refuses, 2 for a wrong command line or a file that can't be read, and 3 if output was lost. If one
+of its own checks fails, which would be a bug, it prints no answer and exits with 101.
 
 ## Names, and slips that are refused
 In lists and in requests, two names are the same if they differ only in case, invisible characters,
@@ -131,8 +147,9 @@ Ryser's alternating sum under those primes, on vectors and on all cores, in one 
   that makes nearly all the terms zero, and a sieve finds the rest (`walk.stet`).
 - **Plainly,** for a group of up to eight (`small_walk.stet`).
 
-A group may have 32 people. These are typical times for a whole run, on four cores with AVX-512, of
-which starting the process takes 0.7 ms. `python3 bench/load.py out/draws` times the same lists.
+A group may have up to 32 people, and a larger one is refused. In most exchanges, everyone is in one
+group. These are typical times for a whole run, on four cores with AVX-512, of which starting the
+process takes 0.7 ms. `python3 bench/load.py out/draws` times the same lists.
 
 | Each may draw | People | The total | Three pairs | `--all` | Memory for `--all` |
 |-|-|-|-|-|-|
@@ -217,3 +234,22 @@ tasks are of a few kinds, and on random exchanges of up to nine. They also compa
 walking, and the floats with integers on the worst values that their limits allow. The scripts in
 `test/` compare the built program with known counts for groups of up to 32 people, both merged and
 walked, and try an exchange of 1,000.
+
+## Finding your way around
+Everything below is in `src/`. `main.stet` reads the command line, and `answers.stet` takes a list
+through the other steps. A rule's tests are in the `.tests` file that's named for its subject.
+
+| Subject | Files |
+|-|-|
+| Comparing and spelling names | `names` |
+| Comments, separators and other rules for any line | `syntax` |
+| Telling the two kinds of list apart, and reading each | `roster`, `roster_plain`, `roster_exchange` |
+| What an exchange allows | `exchange` |
+| The pairs that are asked about | `requests` |
+| Counting | `tally`, `permanent` and those under "How it counts" |
+| Odds, rounding and the grid's cells | `odds`, `grid` |
+| Writing out an answer | `report`, `report_pairs`, `report_grid`, `digits` |
+| The wording of refusals, each of which is tested with its rule | `refusals` |
+
+The limits on size and memory are tested in `limits.tests`. The slow models that tests share are in
+the `plain*.tests` files, and their other shared helpers are in `helpers.tests`.

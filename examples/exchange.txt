@@ -1,4 +1,4 @@
-# The same office, as its organizer knows it.
+# Ann and Bob are a couple, and Flo is new and only knows Ed.
 exchange
 household: Ann, Bob
 people: Cy, Di, Ed, Flo

@@ -1,4 +1,4 @@
-# Ann and Bob are a couple, and Flo is new and only knows Ed.
+# The office in exchange.txt, with each allowed pair written out.
 Ann: Cy, Di, Ed
 Bob: Cy, Di, Flo
 Cy: Ann, Bob, Di, Ed, Flo
