@@ -53,7 +53,7 @@ In an exchange:
 - The last word before a colon says what kind of line it is, and everything before `never` or `only`
   and its space is the person's name.
 - A line of any other form, or with no name after its colon, is refused.
-- A refusal gives the line's number, and any name at fault as that line spells it.
+- A line is refused with its number, and any name at fault as that line spells it.
 - Of several mistakes, a line that can't be read is reported first, then the first name that's
   introduced twice or begins like `#3`, then having over 1,000 people, and then a name that's
   introduced nowhere.

@@ -36,9 +36,9 @@ Then ask for every chance in one grid:
     Ed      25%  25%  13%  13%     -  25%
     Flo       -    -    -    -  100%    -
 
-This exchange has 16 valid draws. Each row shows whom that person may draw, which the program calls
-their *task*. Flo always draws Ed, so nobody else can. That makes her an *independent group*, whose
-draw doesn't affect that of the other five.
+This exchange has 16 valid draws. Each row is someone who draws, and each column is someone who's
+drawn, whom the program calls a *task*. Flo always draws Ed, so nobody else can. She's an
+*independent group* of one, and the other five are the second group.
 
 The chances assume that every valid draw is as likely as any other, which isn't so if people pull
 names from a hat one after another.
@@ -124,8 +124,8 @@ been typed. Pasted names often come wrapped in those invisible characters.
 These slips are refused with the line's number. Of the lines that can't be read, the first is named.
 - **An exchange's line in a plain list.** What comes before a plain list's colon can't be
   `exchange`, `people`, `household`, `apart` or `away`, or a name followed by `never` or `only`.
-  These words are compared as names are. An exchange begins with the word `exchange` alone on a
-  line. Tasks, and people in an exchange, may have such names.
+  An exchange begins with the word `exchange` alone on a line. Tasks, and people in an exchange, may
+  have such names, and anyone may be called just `Never` or `Only`.
 - **A comment at the end of a line.** A comment needs its own line, so no word in a name may begin
   with `#`, unless a digit from 0 to 9 comes straight after it. `Flat #2` and `C#` are names. So a
   comment such as `#2 maybe` at the end of a line is still read as part of a name.
