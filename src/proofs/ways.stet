@@ -396,7 +396,6 @@ pub proof fn numbering_is_ignored(
     }
   } by {
     alike_without_a_pair(rows, people, tasks, other_rows, other_people, other_tasks, i, j)
-    what_is_left(people, people[i])
     numbering_is_ignored(
       rows,
       all_but(people, people[i]),
@@ -410,6 +409,8 @@ pub proof fn numbering_is_ignored(
   if people.size > 0 {
     first_counts_add_up(rows, people, tasks)
     first_counts_add_up(other_rows, other_people, other_tasks)
+
+    // Both totals are the sum of the first person's counts, and those agree task by task.
     prove tasks.map(task => count_with(rows, people, tasks, people[0], task)) == other_tasks.map(
       task => count_with(other_rows, other_people, other_tasks, other_people[0], task)
     )
